@@ -1,0 +1,19 @@
+# Notes
+
+## Open questions
+- **What counts as an option?** Here it's any argument before SCENARIO that begins with `-`, apart
+  from `-` alone. So `-x` is a `bad option`, and a scenario of that name is written `./-x`.
+- **May a comment hold a carriage return or a non-ASCII byte?** Here it may not, since the whole
+  scenario is ASCII text.
+- **What becomes of a version whose publish call fails after a stop?** R11 names no outcome. Here
+  it's `unpublished` and not `stopped`, because the failed call may have taken effect.
+
+## Rules that must always hold
+1. A report is ingested only once it has stopped changing, and an unchanged report only once.
+2. A version that's replaced, withdrawn or stopped before its publishing begins is never published.
+3. A grade that's off the scouting scale is never published.
+4. No more versions run at once than there are workers, and never two of one file. A version that
+   can start doesn't wait, and none jumps the queue.
+5. A failed scan never withdraws a report.
+6. Every accepted version has exactly one line in the final list.
+7. After a stop, the program ends within one deadline, and still prints the list.
