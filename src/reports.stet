@@ -12,3 +12,17 @@ pub Sighting is Shown {
 
 // Why a scan cancels a version.
 pub type CancelReason = replaced | withdrawn
+
+// Any grade that a parse may answer with, which may be off the scouting scale.
+pub type Grade = Int where 0 <= it <= 999
+
+pub data Report { player: Text, grade: Grade }
+
+pub type Outcome =
+  | published(Report)
+  | replaced
+  | withdrawn
+  | rejected
+  | failed
+  | unpublished
+  | stopped

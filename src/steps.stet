@@ -1,0 +1,79 @@
+// Decides what a running version does after each call (R7 to R11 and P3).
+import ./reports { Outcome, Report }
+
+pub type Tries = Int where 1 <= it <= 10
+
+pub type Phase = parse | publish
+
+// A timeout is a failure. A publish call that succeeds gives the report that it published.
+pub type CallResult = ok(Report) | bad | failure
+
+// What has asked the version to end early.
+pub type Mark = unmarked | replaced | withdrawn | stopped
+
+pub type Step = publish(Report) | again | end(Outcome)
+
+const scouting_scale = [20, 25, 30, 35, 40, 45, 50, 55, 60, 65, 70, 75, 80]
+
+spec fn is_valid_grade(grade: Int) -> Bool { 20 <= grade <= 80 and grade % 5 == 0 }
+
+// `calls` counts this phase's calls, including the one that gave `answer`.
+pub fn next_step(phase: Phase, answer: CallResult, calls: Int, tries: Tries, mark: Mark) -> Step {
+  claim (result is :publish(_))
+    == (phase is :parse
+      and mark is :unmarked
+      and answer is :ok(report)
+      and is_valid_grade(report.grade))
+  claim (result is :again)
+    == (answer is :failure
+      and calls < tries
+      and (mark is :unmarked or (phase is :publish and mark is :replaced | :withdrawn)))
+  claim if result is :publish(report) { answer == :ok(report) }
+
+  // The list says "published" exactly when a publish call succeeded, even after a stop.
+  claim (result is :end(:published(_))) == (phase is :publish and answer is :ok(_))
+  claim if result is :end(:published(report)) { answer == :ok(report) }
+
+  // A version that may have been published is never listed as canceled.
+  claim if phase is :publish { result is :again | :end(:published(_) | :unpublished) }
+
+  can_retry = calls < tries
+  match phase {
+    :parse => after_parse(answer, can_retry, mark)
+    :publish => after_publish(answer, can_retry and mark is not :stopped)
+  }
+}
+
+// A replaced or a withdrawn mark changes nothing once publishing has begun.
+pub proof fn publishing_ignores_scans(answer: CallResult, calls: Int, tries: Tries, mark: Mark) {
+  require mark is :replaced | :withdrawn
+  claim next_step(:publish, answer, calls, tries, mark)
+    == next_step(:publish, answer, calls, tries, :unmarked)
+}
+
+fn after_parse(answer: CallResult, can_retry: Bool, mark: Mark) -> Step {
+  if mark.outcome() is some(outcome) { return :end(outcome) }
+  match answer {
+    :ok(report) if scouting_scale.has(report.grade) => :publish(report)
+    :ok(_) | :bad => :end(:rejected)
+    :failure => if can_retry { :again } else { :end(:failed) }
+  }
+}
+
+fn after_publish(answer: CallResult, can_retry: Bool) -> Step {
+  match answer {
+    :ok(report) => :end(:published(report))
+    :failure if can_retry => :again
+    :failure | :bad => :end(:unpublished)
+  }
+}
+
+// The outcome of a version that gets this mark before it's being published.
+pub fn Mark.outcome(self) -> Outcome? {
+  match self {
+    :unmarked => none
+    :replaced => :replaced
+    :withdrawn => :withdrawn
+    :stopped => :stopped
+  }
+}
