@@ -10,6 +10,9 @@ pub Sighting is Shown {
   fn text(self) -> Text { "{@size}:{@stamp}" }
 }
 
+// What a successful scan shows of a folder, by file name.
+pub type Listing = Map<Text, Sighting>
+
 // Why a scan cancels a version.
 pub type CancelReason = replaced | withdrawn
 
