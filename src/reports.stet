@@ -13,6 +13,9 @@ pub Sighting is Shown {
 // What a successful scan shows of a folder, by file name.
 pub type Listing = Map<Text, Sighting>
 
+// A settled state of one file. Its versions are numbered from 1.
+pub data Version { folder: Text, name: Text, number: Int, sighting: Sighting }
+
 // Why a scan cancels a version.
 pub type CancelReason = replaced | withdrawn
 

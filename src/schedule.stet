@@ -1,0 +1,126 @@
+// Follows every accepted version, from the queue through its calls to its outcome (R3, R6 and R9 to
+// R11). No method waits, so each is one indivisible step for the tasks that share a Schedule.
+import ./picking { FileId, Queue, VersionId, Workers }
+import ./reports { CancelReason, Outcome, Sighting, Version }
+import ./steps { CallResult, Mark, Phase, Step, Tries }
+import ./watches { Change }
+
+// A version that has started. It's known by its file, which has no other running version.
+pub data Job { file: FileId, version: Version }
+
+type File { id: FileId, latest: VersionId }
+type Record { version: Version, outcome: Outcome? = none }
+type Progress { id: VersionId, phase: Phase = :parse, calls: Int = 0, mark: Mark = :unmarked }
+
+pub type Schedule {
+  workers: Workers,
+  tries: Tries,
+  records: List<Record> = [],              // by VersionId
+  files: Map<(Text, Text), File> = Map(),  // by folder and name
+  queue: Queue,
+  running: Map<FileId, Progress> = Map(),
+  was_stopped: Bool = false,
+}
+  claim @running.size <= @workers
+  claim @queue.is_valid()
+
+pub fn Schedule.new(workers: Workers, tries: Tries) -> Schedule {
+  Schedule { workers, tries, queue: Queue.new() }
+}
+
+// Applies all that one scan found, so that no version starts halfway through it.
+pub fn Schedule.apply(edit self, folder: Str, changes: [Change]) {
+  require not @was_stopped
+
+  for change in changes {
+    match change {
+      :accept(name, sighting) => @accept(folder, name, sighting)
+      :cancel(name, reason) => @cancel(folder, name, reason)
+    }
+  }
+}
+
+fn Schedule.accept(edit self, folder: Str, name: Str, sighting: Sighting) {
+  id = VersionId(@records.size)
+  key: (Text, Text) = (folder, name)
+  var file = File { id: FileId(@files.size), latest: id }, number = 1
+  if @files.get(key) is some(known) {
+    file.id = known.id
+    number = @records[Int(known.latest)].version.number + 1
+  }
+
+  @files[key] = file
+  @records.push(Record { version: Version { folder, name, number, sighting } })
+  _ = @queue.put(id, file.id)
+}
+
+fn Schedule.cancel(edit self, folder: Str, name: Str, reason: CancelReason) {
+  key: (Text, Text) = (folder, name)
+  file = @files.get(key) else panic("only an accepted run is canceled")
+  mark: Mark = match reason {
+    :replaced => :replaced
+    :withdrawn => :withdrawn
+  }
+
+  if @queue.remove(file.latest) is not none {
+    @records[Int(file.latest)].outcome = mark.outcome()
+  } else if edit @running.get(file.id) is some(progress) and progress.is_cancelable() {
+    progress.mark = mark
+  }
+}
+
+// A version that's already marked keeps its first reason.
+fn Progress.is_cancelable(self) -> Bool { @phase is :parse and @mark is :unmarked }
+
+pub fn Schedule.stop(edit self) {
+  @was_stopped = true
+  while @queue.pop_first() is some(waiting) { @records[Int(waiting.key)].outcome = :stopped }
+  for _, edit progress in @running {
+    if progress.phase is :publish or progress.is_cancelable() { progress.mark = :stopped }
+  }
+}
+
+pub fn Schedule.is_stopped(self) -> Bool { @was_stopped }
+
+// Starts the next version, if one may start. The caller makes its calls, and passes each result to
+// `record_call` until that gives an outcome.
+pub fn Schedule.start_next(edit self) -> Job? {
+  claim if result is some(job) { not (old @running).has(job.file) and @running.has(job.file) }
+
+  position = try picking.pick(@queue, @running.keys(), @workers)
+  (id, file) = @queue.pairs().get(position) else panic("pick gives a position in the queue")
+  _ = @queue.remove(id)
+  @running[file] = Progress { id }
+  Job { file, version: @records[Int(id)].version }
+}
+
+// True once a running version should give up its parse call.
+pub fn Schedule.is_marked(self, file: FileId) -> Bool {
+  progress = @running.get(file) else panic("a job runs until its outcome")
+  progress.mark is not :unmarked
+}
+
+// Checks for cancellation and enters the publishing state in the same step (R9).
+pub fn Schedule.record_call(edit self, file: FileId, answer: CallResult) -> Step {
+  edit progress = @running.get(file) else panic("a job runs until its outcome")
+  progress.calls += 1
+  step = steps.next_step(progress.phase, answer, progress.calls, @tries, progress.mark)
+  match step {
+    :again => {}
+    :publish(_) => progress = Progress { id: progress.id, phase: :publish }
+    :end(outcome) => {
+      @records[Int(progress.id)].outcome = outcome
+      @running.swap_remove(file)
+    }
+  }
+
+  step
+}
+
+// True if every version so far has an outcome.
+pub fn Schedule.is_idle(self) -> Bool { @queue.is_empty() and @running.is_empty() }
+
+// Every version with its outcome, in the order that they were accepted.
+pub fn Schedule.outcomes(self) -> List<(Version, Outcome)> {
+  @records.map(record => (record.version, record.outcome else panic("the schedule is idle")))
+}

@@ -1,0 +1,73 @@
+import ./reports { Report }
+
+const seen = Sighting { size: 10, stamp: 1 }
+const ruiz = Report { player: "Ruiz", grade: 55 }
+
+fn schedule_with(names: [Str], workers: Workers) -> Schedule {
+  var schedule = Schedule(workers, 2)
+  schedule.apply("east", names.map(name => Change.accept(name, seen)))
+  schedule
+}
+
+fn Schedule.start(edit self, name: Str) -> FileId {
+  job = @start_next() else panic("nothing could start")
+  expect job.version.name == name
+  job.file
+}
+
+test "a version that's canceled in the queue never starts" {
+  var schedule = schedule_with(["a", "b", "c"], 1)
+  schedule.apply("east", [:cancel("a", :replaced), :cancel("c", :withdrawn)])
+  b = schedule.start("b")
+  expect schedule.record_call(b, :bad) == :end(:rejected)
+  expect schedule.is_idle()
+  expect schedule.outcomes().map(pair => pair.1) == [:replaced, :rejected, :withdrawn]
+}
+
+test "a parse's late answer is ignored, and its first reason is kept" {
+  var schedule = schedule_with(["a"], 1)
+  a = schedule.start("a")
+  schedule.apply("east", [:cancel("a", :withdrawn)])
+  schedule.stop()
+  expect schedule.is_marked(a)
+  expect schedule.record_call(a, :ok(ruiz)) == :end(:withdrawn)
+}
+
+test "a file's next version waits for the one that's publishing, and others pass it" {
+  var schedule = schedule_with(["a"], 3)
+  a = schedule.start("a")
+  expect schedule.record_call(a, :ok(ruiz)) == :publish(ruiz)
+  schedule.apply("east", [:cancel("a", :replaced)])
+  schedule.apply("east", [:accept("a", seen), :accept("b", seen)])
+  _ = schedule.start("b")
+  expect schedule.start_next() is none
+  expect schedule.record_call(a, :ok(ruiz)) == :end(:published(ruiz))
+  expect schedule.start_next()?.version.number == 2
+}
+
+test "files of the same name in two folders are separate" {
+  var schedule = schedule_with(["a"], 2)
+  schedule.apply("west", [:accept("a", seen)])
+  _ = schedule.start("a")
+  expect schedule.start_next()?.version
+    == Version { folder: "west", name: "a", number: 1, sighting: seen }
+}
+
+test "parsing and publishing each have their own tries" {
+  var schedule = schedule_with(["a"], 1)
+  a = schedule.start("a")
+  expect schedule.record_call(a, :failure) == :again
+  expect schedule.record_call(a, :ok(ruiz)) == :publish(ruiz)
+  expect schedule.record_call(a, :failure) == :again
+  expect schedule.record_call(a, :failure) == :end(:unpublished)
+}
+
+test "a stop ends what's queued or parsing, and a publish gets no further try" {
+  var schedule = schedule_with(["a", "b", "c"], 2)
+  (a, b) = (schedule.start("a"), schedule.start("b"))
+  _ = schedule.record_call(a, :ok(ruiz))
+  schedule.apply("east", [:cancel("a", :replaced)])
+  schedule.stop()
+  for file in [a, b] { _ = schedule.record_call(file, :failure) }
+  expect schedule.outcomes().map(pair => pair.1) == [:unpublished, :stopped, :stopped]
+}
