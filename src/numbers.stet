@@ -1,0 +1,15 @@
+// The one way that numbers are written, in options and in scenarios.
+
+pub type Millis = Int where 0 <= it <= 3_600_000
+
+// Reads decimal digits that have no sign and no leading zero.
+pub fn parse(text: Str) -> Int? {
+  if text.size > 1 and text.starts_with("0") { return none }
+  Int.of(try text.parse_digits(10))
+}
+
+expect parse("0") == 0 and parse("1000000000000") == 1_000_000_000_000
+
+expect ["", "00", "01", "+1", "-1", "1 ", "1_0", "1e3", "18446744073709551617"].all(text => {
+  parse(text) is none
+})
