@@ -1,0 +1,67 @@
+// Plays the outside from a scenario. Only this module knows of a delay or an answer ahead of time.
+import tasks
+import ./outside { Outside }
+import ./reports { Report, Version }
+import ./scenario { Reply, Scenario, Subject }
+
+// The replies that haven't been used yet. They're apart from the Player, since state that tasks
+// share can't wait.
+pub shared port Replies = Unused { next_scan, next_parse, next_publish, stop }
+
+pub data Unused { scenario: Scenario }
+
+fn Unused.next_scan(edit self, folder: Str) -> Reply<Outside.scan> {
+  edit replies = @scenario.scans.get(folder) else panic("only a scenario's folders are watched")
+  replies.pop_front() else :after(0ms, :closed)
+}
+
+fn Unused.next_parse(edit self, subject: Subject) -> Reply<Outside.parse> {
+  edit replies = @scenario.parses.get(subject) else return :after(0ms, :failed)
+  next_or_last(edit replies)
+}
+
+fn Unused.next_publish(edit self, subject: Subject) -> Reply<Outside.publish> {
+  edit replies = @scenario.publishes.get(subject) else return :after(0ms, :published)
+  next_or_last(edit replies)
+}
+
+fn Unused.stop(self) -> Reply<Outside.wait_for_stop> {
+  if @scenario.stop_after is some(delay) { :after(delay, :requested) } else { :silent }
+}
+
+// The last reply is never used up.
+fn next_or_last<T: Copy>(edit replies: Deque<T>) -> T {
+  if replies.size > 1 { replies.remove(0) } else { replies[0] }
+}
+
+pub data Player {}
+
+pub Player is Outside {
+  fn scan(self, folder: Str) -> Outside.scan { wait_for(Replies.next_scan(folder)) else :canceled }
+
+  fn parse(self, version: Version) -> Outside.parse {
+    wait_for(Replies.next_parse(subject_of(version))) else :canceled
+  }
+
+  fn publish(self, version: Version, _report: Report) -> Outside.publish {
+    wait_for(Replies.next_publish(subject_of(version))) else :canceled
+  }
+
+  fn wait_for_stop(self) -> Outside.wait_for_stop { wait_for(Replies.stop()) else :canceled }
+}
+
+fn subject_of(version: Version) -> Subject {
+  Subject { folder: version.folder, name: version.name, sighting: version.sighting }
+}
+
+// Returns none if a cancel or the caller's deadline comes first, or at the same time.
+fn wait_for<T>(take reply: Reply<T>) -> T? {
+  match take reply {
+    // Even a sleep of no time lets other tasks run, which could use up a short deadline.
+    :after(delay, answer) => if delay == 0ms or tasks.sleep(delay) is :woke { answer } else { none }
+    :silent => {
+      _ = tasks.sleep(forever)
+      none
+    }
+  }
+}
