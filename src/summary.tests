@@ -1,0 +1,59 @@
+import ./reports { Report, Sighting }
+
+const seen = Sighting { size: 10, stamp: 1 }
+const published = Outcome.published(Report { player: "Ruiz", grade: 55 })
+
+fn version(folder: Str, name: Str, number: Int) -> Version {
+  Version { folder, name, number, sighting: seen }
+}
+
+fn lost_watch(folder: Str, unsettled_name: Str) -> Watch {
+  var watch = Watch(folder)
+  _ = watch.record_listing(Map.of_pairs([(Text(unsettled_name), seen)]))
+  for _ in 0..3 { watch.record_failure() }
+  watch
+}
+
+test "lines go by folder and then by name, with a prefix first" {
+  summary = Summary {
+    watches: [Watch("a-b"), lost_watch("a", "r"), Watch("B")],
+    outcomes: [
+      (version("a-b", "r", 1), :withdrawn),
+      (version("a", "r.txt", 1), :failed),
+      (version("a", "r", 1), :replaced),
+      (version("B", "r", 1), :stopped),
+      (version("a", "r", 2), published),
+    ],
+  }
+
+  expect summary.text().lines() == [
+    "B/r 1 10:1 stopped",
+    "a/ lost",
+    "a/r 1 10:1 replaced",
+    "a/r 2 10:1 published Ruiz 55",
+    "a/r - 10:1 unsettled",
+    "a/r.txt 1 10:1 failed",
+    "a-b/r 1 10:1 withdrawn",
+    "total 5 published 1",
+  ]
+}
+
+test "a file's tenth version comes after its ninth" {
+  var summary = Summary { watches: [], outcomes: [] }
+  for number in 1..=100 {
+    summary.outcomes.push((version("a", "r", number), :replaced))
+  }
+
+  lines = summary.text().lines().map(line => copy line)
+  for number in 1..=100 { expect lines[number - 1] == "a/r {number} 10:1 replaced" }
+}
+
+fn is_incomplete_with(outcome: Outcome) -> Bool {
+  Summary { watches: [Watch("a")], outcomes: [(version("a", "r", 1), outcome)] }.is_incomplete()
+}
+
+test "a run is incomplete if a folder was lost or a version went wrong" {
+  expect Summary { watches: [lost_watch("a", "r")], outcomes: [] }.is_incomplete()
+  expect is_incomplete_with(each(:rejected, :failed, :unpublished, :stopped))
+  expect not is_incomplete_with(each(published, :replaced, :withdrawn))
+}
