@@ -1,0 +1,109 @@
+// Runs a task for each folder and for each worker. They make the calls and do the waiting, and
+// leave each decision to the folder's Watch or to the Schedule that they share.
+import tasks
+import ./outside { Outside }
+import ./picking { Workers }
+import ./reports { Report }
+import ./schedule { Job, Schedule }
+import ./steps { CallResult, Tries }
+import ./summary { Summary }
+import ./watches { Change, Watch }
+
+pub data Settings {
+  interval: Duration = 300ms,
+  workers: Workers = 2,
+  tries: Tries = 2,
+  deadline: Duration = 1s,
+}
+
+shared port Versions = Schedule { apply, start_next, is_marked, record_call, is_idle, outcomes }
+
+// Woken when a version may have become free to start, or the last one may have ended.
+const work_changed = tasks.Notify.new()
+
+// Woken when a running version may have been marked.
+const marks_changed = tasks.Notify.new()
+
+// Returns once every watch has ended and every version has an outcome (R12).
+pub fn run(folders: [Text], settings: Settings) -> Summary {
+  with Versions = Schedule(settings.workers, settings.tries) {
+    watches = tasks.cancel_when(
+      () => watch_all(folders, settings),
+      () => tasks.each_index(settings.workers, _ => work(settings.deadline)),
+    )
+    Summary { watches, outcomes: Versions.outcomes() }
+  }
+}
+
+fn watch_all(folders: [Text], settings: Settings) -> List<Watch> {
+  watches = tasks.map(folders, folder => watch_folder(folder, settings))
+  _ = work_changed.wait_until(() => Versions.is_idle())
+  watches
+}
+
+fn watch_folder(folder: Str, settings: Settings) -> Watch {
+  var watch = Watch(folder)
+  loop {
+    match tasks.limit_waits(settings.deadline, () => Outside.scan(folder)) {
+      :listed(listing) => submit(folder, watch.record_listing(listing))
+      :failed | :timed_out | :malformed => watch.record_failure()
+      :closed | :canceled => return watch
+    }
+
+    if watch.is_lost() or tasks.sleep(settings.interval) is not :woke { return watch }
+  }
+}
+
+fn submit(folder: Str, changes: [Change]) {
+  if changes.is_empty() { return }
+  Versions.apply(folder, changes)
+  marks_changed.wake_all()
+  work_changed.wake_all()
+}
+
+// Runs one version after another, until it's canceled.
+fn work(deadline: Duration) {
+  while work_changed.wait_for_item(() => Versions.start_next()) is :ok(job) {
+    run_to_outcome(job, deadline)
+    work_changed.wake_all()
+  }
+}
+
+fn run_to_outcome(job: Job, deadline: Duration) {
+  var cleared: Report? = none  // The report, once the Schedule has let its publishing begin.
+  loop {
+    answer = match cleared {
+      none => parse(job, deadline)
+      some(report) => publish(job, report, deadline)
+    }
+
+    match Versions.record_call(job.file, answer) {
+      :again => {}
+      :publish(report) => cleared = report
+      :end(_) => return
+    }
+  }
+}
+
+// Gives up the call as soon as the version is marked (R10). The mark then decides the outcome.
+fn parse(job: Job, deadline: Duration) -> CallResult {
+  answer = tasks.cancel_when(
+    () => tasks.limit_waits(deadline, () => Outside.parse(job.version)),
+    () => {
+      _ = marks_changed.wait_until(() => Versions.is_marked(job.file))
+    },
+  )
+
+  match answer {
+    :parsed(report) => :ok(report)
+    :bad => :bad
+    :failed | :timed_out | :canceled | :malformed => :failure
+  }
+}
+
+fn publish(job: Job, report: Report, deadline: Duration) -> CallResult {
+  match tasks.limit_waits(deadline, () => Outside.publish(job.version, report)) {
+    :published => :ok(report)
+    :failed | :timed_out | :canceled | :malformed => :failure
+  }
+}

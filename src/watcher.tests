@@ -1,0 +1,89 @@
+// These tests play scenarios in simulated time, so each knows exactly when its run ends.
+import sim
+import ./player { Player, Replies, Unused }
+import ./scenario
+
+// Returns the final list, with a last line that says how long the run took.
+fn play(script: [Str], settings: Settings = Settings {}) -> List<Text> {
+  sim.set_max_delay(0ms)
+  played = scenario.read(script.join("\n"))
+  folders = played.scans.keys()
+  start = Clock.monotonic()
+  with Replies = Unused { scenario: played }, Outside = Player {} {
+    text = run(folders, settings).text()
+    text.lines().map(line => Text(line)) + ["took {(Clock.monotonic() - start).ms()}"]
+  }
+}
+
+test "the interval runs from a scan's end, and folders don't wait for each other" {
+  expect play(["scan a 500 ok r=1:1", "scan a 500 ok r=2:1", "scan b 900 ok"])
+    == ["a/r - 2:1 unsettled", "total 0 published 0", "took 1600"]
+}
+
+test "a version goes on after its folder is lost, and later scans aren't made" {
+  expect play(
+    [
+      "scan a 0 ok r=1:1",
+      "scan a 0 ok r=1:1 s=1:1",
+      "scan a 0 fail",
+      "scan a 0 silent",
+      "scan a 5000 ok",
+      "scan a 0 ok",
+      "parse a r 1:1 4999 ok Ito 45",
+      "publish a r 1:1 4999 ok",
+    ],
+    Settings { interval: 0ms, deadline: 5s, workers: 1 },
+  )
+    == [
+      "a/ lost",
+      "a/r 1 1:1 published Ito 45",
+      "a/s - 1:1 unsettled",
+      "total 1 published 1",
+      "took 10000",
+    ]
+}
+
+test "canceling a parse frees its place at once" {
+  expect play(
+    [
+      "scan a 0 ok r=1:1 s=1:1",
+      "scan a 0 ok r=1:1 s=1:1",
+      "scan a 0 ok s=1:1",
+      "parse a r 1:1 0 silent",
+      "parse a s 1:1 500 ok Kim 50",
+    ],
+    Settings { workers: 1 },
+  ) == ["a/r 1 1:1 withdrawn", "a/s 1 1:1 published Kim 50", "total 2 published 1", "took 1100"]
+}
+
+test "a version waits for its file's publishing one, though a worker is free" {
+  expect play([
+    "scan a 0 ok r=1:1",
+    "scan a 0 ok r=1:1",
+    "scan a 0 ok r=2:2",
+    "scan a 0 ok r=2:2",
+    "parse a r 1:1 0 ok Ruiz 55",
+    "publish a r 1:1 800 ok",
+    "parse a r 2:2 500 ok Ruiz 60",
+  ])
+    == [
+      "a/r 1 1:1 published Ruiz 55",
+      "a/r 2 2:2 published Ruiz 60",
+      "total 2 published 2",
+      "took 1600",
+    ]
+}
+
+test "each try has a whole deadline, and follows the last at once" {
+  expect play(
+    [
+      "scan a 0 ok r=1:1",
+      "scan a 0 ok r=1:1",
+      "parse a r 1:1 1000 bad",
+      "parse a r 1:1 10 fail",
+      "parse a r 1:1 999 ok Ito 45",
+      "publish a r 1:1 1000 ok",
+    ],
+    Settings { tries: 3 },
+  ) == ["a/r 1 1:1 unpublished", "total 1 published 0", "took 5309"]
+}
