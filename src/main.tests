@@ -106,6 +106,20 @@ test "three failed scans lose a folder" with scenarios {
   })
 }
 
+test "a stop ends the versions that are parsing or queued" with scenarios {
+  lines: List<Str> = [
+    "stop 700",
+    "scan east 0 ok a=7:1 b=8:1",
+    "scan east 0 ok a=7:1 b=8:1",
+    "parse east a 7:1 900 ok Ito 45",
+    "parse east b 8:1 0 ok Kim 50",
+  ]
+  with_scenario(lines, () => {
+    expect run_command("--workers 1 s.txt")
+      == incomplete(["east/a 1 7:1 stopped", "east/b 1 8:1 stopped", "total 2 published 0"])
+  })
+}
+
 test "a publish that never answers leaves its version unpublished" with scenarios {
   lines: List<Str> = [
     "scan e 0 ok a=9:3 z=0:4",

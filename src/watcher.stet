@@ -16,7 +16,16 @@ pub data Settings {
   deadline: Duration = 1s,
 }
 
-shared port Versions = Schedule { apply, start_next, is_marked, record_call, is_idle, outcomes }
+shared port Versions = Schedule {
+  apply,
+  stop,
+  is_stopped,
+  start_next,
+  is_marked,
+  record_call,
+  is_idle,
+  outcomes,
+}
 
 // Woken when a version may have become free to start, or the last one may have ended.
 const work_changed = tasks.Notify.new()
@@ -35,16 +44,36 @@ pub fn run(folders: [Text], settings: Settings) -> Summary {
   }
 }
 
+// A stop cancels the watches. It doesn't cancel the workers, so that a publish call can finish.
 fn watch_all(folders: [Text], settings: Settings) -> List<Watch> {
-  watches = tasks.map(folders, folder => watch_folder(folder, settings))
-  _ = work_changed.wait_until(() => Versions.is_idle())
+  watches = tasks.cancel_when(() => watch_until_idle(folders, settings), stop_when_asked)
+  wait_until_idle()
   watches
+}
+
+// A stop may still come after the last watch has ended, for as long as any version is running.
+fn watch_until_idle(folders: [Text], settings: Settings) -> List<Watch> {
+  watches = tasks.map(folders, folder => watch_folder(folder, settings))
+  wait_until_idle()
+  watches
+}
+
+fn wait_until_idle() { _ = work_changed.wait_until(() => Versions.is_idle()) }
+
+fn stop_when_asked() {
+  if Outside.wait_for_stop() is :canceled { return }
+  Versions.stop()
+  announce_changes()
 }
 
 fn watch_folder(folder: Str, settings: Settings) -> Watch {
   var watch = Watch(folder)
   loop {
-    match tasks.limit_waits(settings.deadline, () => Outside.scan(folder)) {
+    answer = tasks.limit_waits(settings.deadline, () => Outside.scan(folder))
+
+    // An answer may have arrived just as the stop did, too late for the cancel to drop it.
+    if Versions.is_stopped() { return watch }
+    match answer {
       :listed(listing) => submit(folder, watch.record_listing(listing))
       :failed | :timed_out | :malformed => watch.record_failure()
       :closed | :canceled => return watch
@@ -57,6 +86,10 @@ fn watch_folder(folder: Str, settings: Settings) -> Watch {
 fn submit(folder: Str, changes: [Change]) {
   if changes.is_empty() { return }
   Versions.apply(folder, changes)
+  announce_changes()
+}
+
+fn announce_changes() {
   marks_changed.wake_all()
   work_changed.wake_all()
 }

@@ -87,3 +87,43 @@ test "each try has a whole deadline, and follows the last at once" {
     Settings { tries: 3 },
   ) == ["a/r 1 1:1 unpublished", "total 1 published 0", "took 5309"]
 }
+
+test "a stop abandons scans and waits, and an abandoned scan isn't a third failure" {
+  expect play([
+    "scan a 0 fail",
+    "scan a 0 fail",
+    "scan a 0 silent",
+    "scan b 600 ok r=1:1",
+    "scan b 0 ok r=1:1",
+    "stop 700",
+  ]) == ["b/r - 1:1 unsettled", "total 0 published 0", "took 700"]
+}
+
+test "after a stop, a publish call runs to its answer or its deadline, with no further try" {
+  expect play(
+    [
+      "scan a 0 ok r=1:1 s=1:1 t=1:1 u=1:1",
+      "scan a 0 ok r=1:1 s=1:1 t=1:1 u=1:1",
+      "parse a r 1:1 0 ok Ito 45",
+      "publish a r 1:1 900 ok",
+      "parse a s 1:1 0 ok Kim 50",
+      "publish a s 1:1 0 silent",
+      "publish a s 1:1 0 ok",
+      "parse a t 1:1 0 silent",
+      "stop 700",
+    ],
+    Settings { workers: 3 },
+  )
+    == [
+      "a/r 1 1:1 published Ito 45",
+      "a/s 1 1:1 unpublished",
+      "a/t 1 1:1 stopped",
+      "a/u 1 1:1 stopped",
+      "total 4 published 1",
+      "took 1300",
+    ]
+}
+
+test "a stop that's never reached isn't waited for" {
+  expect play(["scan a 0 ok", "stop 3600000"]) == ["total 0 published 0", "took 300"]
+}
