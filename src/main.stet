@@ -2,11 +2,13 @@
 //
 // Watches the scenario's folders until they end, and lists what became of each report.
 import io
+import sockets { SignalQueue }
 import system
 import ./options
 import ./outside { Outside }
 import ./player { Player, Replies, Unused }
 import ./scenario
+import ./signals { StopOnSignal }
 import ./watcher { Settings }
 
 fn main() -> u8 {
@@ -15,14 +17,15 @@ fn main() -> u8 {
     return report(2, "unreadable: {chosen.scenario}")
   }
 
-  play(contents, chosen.settings)
+  // Signals are caught only from here, so that they can still end a read from a stalled pipe.
+  sockets.receive_signals([:int, :term], received => play(contents, chosen.settings, received))
 }
 
-fn play(contents: [u8], settings: Settings) -> u8 {
+fn play(contents: [u8], settings: Settings, received: SignalQueue) -> u8 {
   played = scenario.read(contents) catch e { return report(2, "malformed line {e.line_number}") }
   folders = played.scans.keys()
   summary = with Replies = Unused { scenario: played }, Outside = Player {} {
-    watcher.run(folders, settings)
+    with Outside = StopOnSignal { signals: received } { watcher.run(folders, settings) }
   }
 
   io.write_stdout(summary.text()) catch e { return report(3, "output lost: {e}") }

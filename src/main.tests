@@ -1,4 +1,6 @@
 // These tests run the real main on a simulated machine. They include the spec's examples.
+import tasks
+import unix { SignalKind }
 import server/scenarios { CommandResult, run_command, start_command }
 
 // Runs a scene on a machine whose s.txt has these lines.
@@ -155,5 +157,27 @@ test "a list that can't be written is reported" with scenarios {
     process = start_command("s.txt")
     process.close_output()
     expect process.wait_for_exit(1m) == 3 and process.stderr().starts_with("output lost: ")
+  })
+}
+
+test "a signal stops the run, and more of them do nothing" with scenarios {
+  lines: List<Str> = [
+    "scan e 0 ok a=1:1 b=1:1",
+    "scan e 0 ok a=1:1 b=1:1",
+    "parse e a 1:1 0 ok Ito 45",
+    "publish e a 1:1 9000 ok",
+    "parse e b 1:1 0 silent",
+  ]
+  signal: SignalKind = each(:int, :term)
+  with_scenario(lines, () => {
+    process = start_command("--deadline 20000 --tries 1 s.txt")
+    for _ in 0..3 {
+      _ = tasks.sleep(1s)
+      process.signal(signal)
+    }
+
+    expect process.wait_for_exit(7s) == 1 and process.stderr() == "incomplete\n"
+    expect process.stdout()
+      == as_text(["e/a 1 1:1 published Ito 45", "e/b 1 1:1 stopped", "total 2 published 1"])
   })
 }
