@@ -1,12 +1,17 @@
 // These tests play scenarios in simulated time, so each knows exactly when its run ends.
 import sim
+import ./model
 import ./player { Player, Replies, Unused }
-import ./scenario
+import ./samples
+import ./scenario { Scenario }
 
 // Returns the final list, with a last line that says how long the run took.
 fn play(script: [Str], settings: Settings = Settings {}) -> List<Text> {
+  play_scenario(scenario.read(script.join("\n")), settings)
+}
+
+fn play_scenario(played: Scenario, settings: Settings) -> List<Text> {
   sim.set_max_delay(0ms)
-  played = scenario.read(script.join("\n"))
   folders = played.scans.keys()
   start = Clock.monotonic()
   with Replies = Unused { scenario: played }, Outside = Player {} {
@@ -126,4 +131,21 @@ test "after a stop, a publish call runs to its answer or its deadline, with no f
 
 test "a stop that's never reached isn't waited for" {
   expect play(["scan a 0 ok", "stop 3600000"]) == ["total 0 published 0", "took 300"]
+}
+
+test "the list and the running time match a plain model's" {
+  set_time_limit(120s)
+  var compared = 0, words = Set<Text>()
+  for seed in 0..500 {
+    sample = samples.make(seed, grain: 1)
+    expected = model.predict(sample.scenario, sample.settings) else continue
+    expect (seed, play_scenario(sample.scenario, sample.settings)) == (seed, expected)
+    compared += 1
+    for word in expected.join(" ").words() { words.add(word) }
+  }
+
+  // The samples with no ties are most of them, and show every kind of line.
+  expect compared >= 300
+  kinds = "lost unsettled published replaced withdrawn rejected failed unpublished stopped"
+  expect kinds.words().all(kind => words.has(kind))
 }

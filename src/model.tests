@@ -1,0 +1,203 @@
+// A slow, plain version of R1 to R12, written from the spec. It has no tasks: it reads a scenario's
+// delays ahead, and jumps from each event to the next. It calls none of the watcher's code.
+import ./outside { Outside }
+import ./reports { Listing }
+import ./scenario { Reply, Scenario, Subject }
+import ./watcher { Settings }
+
+type Folder {
+  name: Text,
+  scans_made: Int = 0,
+  due: Duration? = none,  // when its next scan ends, or none once the watch has ended
+  shown: Listing = Map(),
+  accepted: Set<Text> = Set(),
+  failures: Int = 0,
+}
+
+type State = queued | parsing(Outside.parse) | publishing(Text, Outside.publish) | done(Text)
+type Version { subject: Subject, state: State = :queued, calls: Int = 0, due: Duration = 0s }
+type Event = scan_ends(Int) | call_ends(Int) | stop
+
+type Model {
+  scenario: Scenario,
+  settings: Settings,
+  now: Duration = 0s,
+  is_stopped: Bool = false,
+  folders: List<Folder>,
+  versions: List<Version> = [],
+  parse_calls: List<Subject> = [],
+  publish_calls: List<Subject> = [],
+}
+
+// Returns the final list and how long the run takes, or none if two events coincide, since R13
+// then allows more than one answer.
+pub fn predict(scenario: Scenario, settings: Settings) -> List<Text>? {
+  folders = scenario.scans.keys().sorted().map(name => Folder { name })
+  var model = Model { scenario, settings, folders }
+  for at in 0..folders.size { model.plan_scan(at, 0s) }
+  loop {
+    events = model.coming_events()
+    if events.all(((_, event)) => event is :stop) { return model.lines() }
+    if events.size > 1 and events[0].0 == events[1].0 { return none }
+    model.now = events[0].0
+    match events[0].1 {
+      :scan_ends(at) => model.end_scan(at)
+      :call_ends(at) => model.end_call(at)
+      :stop => model.stop()
+    }
+
+    model.start_versions()
+  }
+}
+
+fn Version.is_running(self) -> Bool { @state is :parsing(_) | :publishing(_, _) }
+
+fn Version.is_of(self, folder: Str, name: Str) -> Bool {
+  @subject.folder == folder and @subject.name == name
+}
+
+fn Model.coming_events(self) -> List<(Duration, Event)> {
+  var events = List<(Duration, Event)>()
+  if @scenario.stop_after is some(due) and not @is_stopped { events.push((due, :stop)) }
+  for at, folder in @folders {
+    if folder.due is some(due) { events.push((due, :scan_ends(at))) }
+  }
+
+  for at, version in @versions {
+    if version.is_running() { events.push((version.due, :call_ends(at))) }
+  }
+
+  events.sorted_by(event => event.0)
+}
+
+// How long a call takes, and its answer.
+fn Model.within_deadline<T: Copy>(self, reply: Reply<T>, late: T) -> (Duration, T) {
+  if reply is :after(delay, answer) and delay < @settings.deadline { return (delay, answer) }
+  (@settings.deadline, late)
+}
+
+fn Model.next_scan(self, folder: Folder) -> (Duration, Outside.scan) {
+  reply = @scenario.scans[folder.name].get(folder.scans_made) else return (0s, :closed)
+  @within_deadline(reply, Outside.scan.failed)
+}
+
+fn Model.plan_scan(edit self, at: Int, wait: Duration) {
+  @folders[at].due = @now + wait + @next_scan(@folders[at]).0
+}
+
+fn Model.end_scan(edit self, at: Int) {
+  answer = @next_scan(@folders[at]).1
+  @folders[at].scans_made += 1
+  @folders[at].due = none
+  if answer is :closed { return }
+  if answer is :listed(listing) { @compare(at, listing) } else { @folders[at].failures += 1 }
+  if @folders[at].failures < 3 { @plan_scan(at, @settings.interval) }
+}
+
+fn Model.compare(edit self, at: Int, listing: Listing) {
+  edit folder = @folders[at]
+  for name, before in folder.shown {
+    if listing.get(name) == before { continue }
+    folder.accepted.swap_remove(name)
+    for edit version in @versions {
+      if version.is_of(folder.name, name) and version.state is :queued | :parsing(_) {
+        version.state = :done(if listing.has(name) { "replaced" } else { "withdrawn" })
+      }
+    }
+  }
+
+  for name in listing.keys().sorted() {
+    sighting = listing[name]
+    if folder.shown.get(name) == sighting and sighting.size > 0 and folder.accepted.add(name) {
+      @versions.push(Version { subject: Subject { folder: folder.name, name, sighting } })
+    }
+  }
+
+  folder.shown = listing
+  folder.failures = 0
+}
+
+fn Model.start_versions(edit self) {
+  for at in 0..@versions.size {
+    running = @versions.filter(version => version.is_running())
+    Subject { folder, name, .. } = @versions[at].subject
+    if running.size == @settings.workers or running.any(other => other.is_of(folder, name)) {
+      continue
+    }
+
+    if @versions[at].state is :queued { @call_parse(at, 1) }
+  }
+}
+
+// The reply to the latest of `calls`, which is about `subject`.
+fn reply_to<T: Copy>(
+  calls: [Subject],
+  subject: Subject,
+  lines: Map<Subject, Deque<Reply<T>>>,
+  otherwise: T,
+) -> Reply<T> {
+  replies = lines.get(subject) else return :after(0s, otherwise)
+  replies[min(calls.count(call => call == subject), replies.size) - 1]
+}
+
+fn Model.call_parse(edit self, at: Int, calls: Int) {
+  subject = @versions[at].subject
+  @parse_calls.push(subject)
+  reply = reply_to(@parse_calls, subject, @scenario.parses, Outside.parse.failed)
+  (time, answer) = @within_deadline(reply, Outside.parse.failed)
+  @versions[at] = Version { subject, state: :parsing(answer), calls, due: @now + time }
+}
+
+fn Model.call_publish(edit self, at: Int, calls: Int, report: Str) {
+  subject = @versions[at].subject
+  @publish_calls.push(subject)
+  reply = reply_to(@publish_calls, subject, @scenario.publishes, Outside.publish.published)
+  (time, answer) = @within_deadline(reply, Outside.publish.failed)
+  @versions[at] = Version { subject, state: :publishing(report, answer), calls, due: @now + time }
+}
+
+fn Model.end_call(edit self, at: Int) {
+  Version { state, calls, .. } = @versions[at]
+  may_retry = calls < @settings.tries and not @is_stopped
+  match state {
+    :parsing(:parsed(report)) if 20 <= report.grade <= 80 and report.grade % 5 == 0 =>
+      @call_publish(at, 1, "{report.player} {report.grade}")
+    :parsing(:parsed(_) | :bad) => @versions[at].state = :done("rejected")
+    :parsing(_) if may_retry => @call_parse(at, calls + 1)
+    :parsing(_) => @versions[at].state = :done("failed")
+    :publishing(report, :published) => @versions[at].state = :done("published {report}")
+    :publishing(report, _) if may_retry => @call_publish(at, calls + 1, report)
+    :publishing(_, _) => @versions[at].state = :done("unpublished")
+    :queued | :done(_) => panic("only a running version has a call")
+  }
+}
+
+fn Model.stop(edit self) {
+  @is_stopped = true
+  for edit folder in @folders { folder.due = none }
+  for edit version in @versions {
+    if version.state is :queued | :parsing(_) { version.state = :done("stopped") }
+  }
+}
+
+fn Model.lines(self) -> List<Text> {
+  var lines = List<Text>()
+  for folder in @folders {
+    if folder.failures == 3 { lines.push("{folder.name}/ lost") }
+    names = Set.of(@versions.map(version => version.subject.name) + folder.shown.keys())
+    for name in names.keys().sorted() {
+      for at, version in @versions.filter(version => version.is_of(folder.name, name)) {
+        :done(outcome) = version.state else panic("the run has ended")
+        seen = version.subject.sighting
+        lines.push("{folder.name}/{name} {at + 1} {seen.size}:{seen.stamp} {outcome}")
+      }
+
+      if folder.shown.get(name) is some(seen) and not folder.accepted.has(name) {
+        lines.push("{folder.name}/{name} - {seen.size}:{seen.stamp} unsettled")
+      }
+    }
+  }
+
+  published = lines.count(line => line.contains(" published "))
+  lines + ["total {@versions.size} published {published}", "took {@now.ms()}"]
+}

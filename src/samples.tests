@@ -1,0 +1,69 @@
+// Makes up busy scenarios for tests. They have few names and sightings, so that versions often
+// repeat, replace one another and wait for a worker.
+import random { Rng }
+import ./scenario { Scenario }
+import ./watcher { Settings }
+
+pub data Sample { scenario: Scenario, settings: Settings }
+
+const folders = ["a", "a-b", "c"]
+const names = ["r", "r.txt", "s"]
+const sightings = ["1:1", "1:2", "0:1"]
+
+// Every delay is a multiple of `grain` milliseconds, so a coarse one makes many events coincide.
+pub fn make(seed: Int, grain: Int) -> Sample {
+  var maker = Maker { rng: random.new(seed), grain }
+  for folder in folders.first_items(1 + maker.rng.below(3)) {
+    maker.add_scans(folder)
+    for name in names {
+      for sighting in sightings { maker.add_calls("{folder} {name} {sighting}") }
+    }
+  }
+
+  if maker.rng.below(3) == 0 { maker.lines.push("stop {maker.delay(4000)}") }
+  Sample {
+    scenario: scenario.read(maker.lines.join("\n")),
+    settings: Settings {
+      interval: Duration.from_ms(maker.delay(200)),
+      workers: 1 + maker.rng.below(4),
+      tries: 1 + maker.rng.below(3),
+      deadline: 1s,
+    },
+  }
+}
+
+type Maker { rng: Rng, grain: Int, lines: List<Text> = [] }
+
+fn Maker.delay(edit self, most: Int) -> Int { @rng.below(most / @grain + 1) * @grain }
+
+fn Maker.one_of(edit self, choices: [Str]) -> Text { choices[@rng.below(choices.size)] }
+
+fn Maker.add_scans(edit self, folder: Str) {
+  var shown = names.map(_ => Text("1:1"))  // An absent file has no text.
+  for _ in 0..1 + @rng.below(16) {
+    var listing = "ok"
+    for at, name in names {
+      if @rng.below(3) == 0 { shown[at] = @one_of(["1:1", "1:2", "1:2", "0:1", ""]) }
+      if shown[at] != "" { listing.add(" {name}={shown[at]}") }
+    }
+
+    ending = if @rng.below(5) == 0 { @one_of(["fail", "fail", "silent"]) } else { listing }
+    @lines.push("scan {folder} {@delay(200)} {ending}")
+  }
+}
+
+fn Maker.add_calls(edit self, subject: Str) {
+  for _ in 0..1 + @rng.below(3) {
+    ending = if @rng.below(3) == 0 {
+      @one_of(["fail", "silent", "bad", "ok Diaz 57"])
+    } else {
+      "ok Ito {20 + 5 * @rng.below(13)}"
+    }
+
+    @lines.push("parse {subject} {@delay(1100)} {ending}")
+  }
+
+  for _ in 0..@rng.below(3) {
+    @lines.push("publish {subject} {@delay(1100)} {@one_of(["ok", "ok", "fail", "silent"])}")
+  }
+}
