@@ -1,0 +1,154 @@
+// Tests P4 to P6 by recording the watcher's calls and judging them from outside. Unlike the model,
+// this holds whichever way simultaneous events are taken, so its scenarios are full of them.
+import sim
+import ./outside { Outside }
+import ./player { Player, Replies, Unused }
+import ./reports { Listing, Report, Sighting, Version }
+import ./samples { Sample }
+import ./summary { Summary }
+import ./watcher
+
+type Event =
+  | listed(Text, Listing)
+  | parse_began(Version)
+  | publish_began(Version)
+  | call_ended(Version)
+  | stop(MonotonicTime)
+
+type EventList { events: List<Event> = [] }
+
+fn EventList.add(edit self, take event: Event) { @events.push(event) }
+
+fn EventList.all(self) -> List<Event> { @events }
+
+shared port Events = EventList { add, all }
+
+type Recorder {}
+
+Recorder is Outside {
+  fn scan(self, folder: Str) -> Outside.scan {
+    answer = Outside.scan(folder)
+    if answer is :listed(listing) { Events.add(:listed(folder, listing)) }
+    answer
+  }
+
+  fn parse(self, version: Version) -> Outside.parse {
+    Events.add(:parse_began(version))
+    answer = Outside.parse(version)
+    Events.add(:call_ended(version))
+    answer
+  }
+
+  fn publish(self, version: Version, report: Report) -> Outside.publish {
+    Events.add(:publish_began(version))
+    answer = Outside.publish(version, report)
+    Events.add(:call_ended(version))
+    answer
+  }
+
+  fn wait_for_stop(self) -> Outside.wait_for_stop {
+    answer = Outside.wait_for_stop()
+    if answer is :requested { Events.add(:stop(Clock.monotonic())) }
+    answer
+  }
+}
+
+fn record(sample: Sample) -> (Summary, List<Event>) {
+  with Replies = Unused { scenario: sample.scenario }, Outside = Player {}, Events = EventList {} {
+    summary = with Outside = Recorder {} {
+      watcher.run(sample.scenario.scans.keys(), sample.settings)
+    }
+
+    (summary, Events.all())
+  }
+}
+
+// The versions that these events accept, and those of them whose runs are still unbroken.
+fn versions_after(events: [Event]) -> (List<Version>, List<Version>) {
+  var accepted = List<Version>(), current = List<Version>(), shown = Map<Text, Listing>()
+  for event in events {
+    if event is :stop(_) { return (accepted, []) }
+    :listed(folder, listing) = event else continue
+    current.retain(version => {
+      version.folder != folder or listing.get(version.name) == version.sighting
+    })
+
+    for name in listing.keys().sorted() {
+      sighting = listing[name]
+      earlier = accepted.filter(version => version.folder == folder and version.name == name)
+      if earlier.any(version => current.has(version)) or sighting.size == 0 { continue }
+      if shown.get(folder) is some(before) and before.get(name) == sighting {
+        version = Version { folder, name, number: earlier.size + 1, sighting }
+        accepted.push(version)
+        current.push(version)
+      }
+    }
+
+    shown[folder] = listing
+  }
+
+  (accepted, current)
+}
+
+// P4. A retry may follow a scan that came too late to cancel, but never a stop.
+fn expect_nothing_canceled_is_published(events: [Event]) {
+  for at, event in events {
+    :publish_began(version) = event else continue
+    expect not events[..at].any(earlier => earlier is :stop(_))
+    if not events[..at].has(event) { expect versions_after(events[..at]).1.has(version) }
+  }
+}
+
+// P5. A version runs from its first call's beginning to its last call's end.
+fn expect_running_is_limited(events: [Event], workers: Int) {
+  var running = List<Version>()
+  for at, event in events {
+    if event is :parse_began(version) and not running.has(version) {
+      expect not running.any(other => other.folder == version.folder and other.name == version.name)
+      running.push(version)
+      expect running.size <= workers
+    }
+
+    if event is :call_ended(version) and not events[at + 1..].has(event) {
+      running.retain(other => other != version)
+    }
+  }
+}
+
+// P6, for the list.
+fn expect_one_line_each(events: [Event], list: Str) {
+  accepted = versions_after(events).0
+  lines = list.lines()
+  for Version { folder, name, number, sighting } in accepted {
+    expect lines.count(line => line.starts_with("{folder}/{name} {number} {sighting} ")) == 1
+  }
+
+  others = lines.count(line => line.ends_with(" lost") or line.ends_with(" unsettled"))
+  expect lines.size == accepted.size + others + 1
+}
+
+fn expect_promises(sample: Sample, summary: Summary, events: [Event]) {
+  expect_nothing_canceled_is_published(events)
+  expect_running_is_limited(events, sample.settings.workers)
+  expect_one_line_each(events, summary.text())
+}
+
+test "the promises hold when events coincide, and a stop takes at most one deadline" (
+  seed: Int,
+  is_coarse: Bool,
+) {
+  sim.set_max_delay(0ms)
+  sample = samples.make(seed, grain: if is_coarse { 500 } else { 100 })
+  (summary, events) = record(sample)
+  expect_promises(sample, summary, events)
+  for event in events {
+    if event is :stop(time) { expect Clock.monotonic() - time <= sample.settings.deadline }
+  }
+}
+
+test "the promises hold however tasks are ordered and delayed" (seed: Int) {
+  set_time_limit(120s)
+  sample = samples.make(seed, grain: 100)
+  (summary, events) = simulate(only: [], () => record(sample))
+  expect_promises(sample, summary, events)
+}
