@@ -17,3 +17,13 @@
 5. A failed scan never withdraws a report.
 6. Every accepted version has exactly one line in the final list.
 7. After a stop, the program ends within one deadline, and still prints the list.
+
+## Other rules
+- A version that's canceled twice keeps the first reason, so one that's withdrawn just before a stop
+  is `withdrawn`.
+- A parse call that's canceled or times out still uses up its line of the scenario.
+- Signals are caught once the scenario's bytes have been read. Until then they end the program as
+  usual, with no output, so that a stalled pipe can't hold it.
+- A control character or an invalid byte in an argument is escaped in a message, which keeps it to
+  one line.
+- If the list can't be written, standard error gets `output lost: REASON` and the exit code is 3.
