@@ -30,6 +30,8 @@ pub fn pick(queue: Queue, running: [FileId], limit: Workers) -> Int? {
   var position = 0
   for entry in queue.iter() {
     invariant 0 <= position <= waiting.size and _rest.entries() == waiting[position..]
+
+    // Every version that was passed over is waiting for its own file.
     invariant every earlier in 0..position { running.has(waiting[earlier].value) }
 
     if not running.has(entry.value) { return position }

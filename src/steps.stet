@@ -30,11 +30,11 @@ pub fn next_step(phase: Phase, answer: CallResult, calls: Int, tries: Tries, mar
       and (mark is :unmarked or (phase is :publish and mark is :replaced | :withdrawn)))
   claim if result is :publish(report) { answer == :ok(report) }
 
-  // The list says "published" exactly when a publish call succeeded, even after a stop.
+  // The outcome is "published" exactly when a publish call succeeded, even after a stop.
   claim (result is :end(:published(_))) == (phase is :publish and answer is :ok(_))
   claim if result is :end(:published(report)) { answer == :ok(report) }
 
-  // A version that may have been published is never listed as canceled.
+  // A version that may have been published never ends as canceled.
   claim if phase is :publish { result is :again | :end(:published(_) | :unpublished) }
 
   can_retry = calls < tries
