@@ -37,6 +37,19 @@ pub fn next_step(phase: Phase, answer: CallResult, calls: Int, tries: Tries, mar
   // A version that may have been published never ends as canceled.
   claim if phase is :publish { result is :again | :end(:published(_) | :unpublished) }
 
+  // A marked parse ends as its mark says, whatever it answered, and nothing else ends that way.
+  claim (result is :end(:replaced)) == (phase is :parse and mark is :replaced)
+  claim (result is :end(:withdrawn)) == (phase is :parse and mark is :withdrawn)
+  claim (result is :end(:stopped)) == (phase is :parse and mark is :stopped)
+
+  // A report that's wrong is told apart from one that couldn't be read (R7 and R8).
+  claim (result is :end(:rejected))
+    == (phase is :parse
+      and mark is :unmarked
+      and (answer is :bad or (answer is :ok(report) and not is_valid_grade(report.grade))))
+  claim (result is :end(:failed))
+    == (phase is :parse and mark is :unmarked and answer is :failure and calls >= tries)
+
   can_retry = calls < tries
   match phase {
     :parse => after_parse(answer, can_retry, mark)
