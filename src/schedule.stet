@@ -9,7 +9,7 @@ import ./watches { Change }
 pub data Job { file: FileId, version: Version }
 
 type File { id: FileId, latest: VersionId }
-type Record { version: Version, outcome: Outcome? = none }
+type Record { version: Version, file: FileId, outcome: Outcome? = none }
 type Progress { id: VersionId, phase: Phase = :parse, calls: Int = 0, mark: Mark = :unmarked }
 
 pub type Schedule {
@@ -23,6 +23,38 @@ pub type Schedule {
 }
   claim @running.size <= @workers
   claim @queue.is_valid()
+
+  // A version is in exactly one place: it's queued, it's running or it has an outcome.
+  claim every entry in @queue.entries() { is_unfinished(@records, entry.key, entry.value) }
+  claim every file, progress in @running {
+    is_unfinished(@records, progress.id, file) and not @queue.has(progress.id)
+  }
+  claim every at, record in @records {
+    record.outcome is not none
+      or @queue.has(VersionId(at))
+      or @running.get(record.file)?.id == VersionId(at)
+  }
+
+  // A FileId stands for one folder and name, whose newest version is `latest`.
+  claim every at, record in @records {
+    @files.get(key_of(record.version)) is some(file)
+      and file.id == record.file
+      and at <= Int(file.latest)
+  }
+  claim every key, file in @files {
+    Int(file.id) < @files.size
+      and @records.get(Int(file.latest)) is some(record)
+      and key_of(record.version) == key
+  }
+  claim every key, file in @files {
+    every other_key, other in @files { key == other_key or file.id != other.id }
+  }
+
+spec fn key_of(version: Version) -> (Text, Text) { (version.folder, version.name) }
+
+spec fn is_unfinished(records: [Record], id: VersionId, file: FileId) -> Bool {
+  records.get(Int(id)) is some(record) and record.file == file and record.outcome is none
+}
 
 pub fn Schedule.new(workers: Workers, tries: Tries) -> Schedule {
   Schedule { workers, tries, queue: Queue.new() }
@@ -50,7 +82,7 @@ fn Schedule.accept(edit self, folder: Str, name: Str, sighting: Sighting) {
   }
 
   @files[key] = file
-  @records.push(Record { version: Version { folder, name, number, sighting } })
+  @records.push(Record { version: Version { folder, name, number, sighting }, file: file.id })
   _ = @queue.put(id, file.id)
 }
 
@@ -118,9 +150,18 @@ pub fn Schedule.record_call(edit self, file: FileId, answer: CallResult) -> Step
 }
 
 // True if every version so far has an outcome.
-pub fn Schedule.is_idle(self) -> Bool { @queue.is_empty() and @running.is_empty() }
+pub fn Schedule.is_idle(self) -> Bool {
+  claim result == every record in @records { record.outcome is not none }
+
+  @queue.is_empty() and @running.is_empty()
+}
 
 // Every version with its outcome, in the order that they were accepted.
 pub fn Schedule.outcomes(self) -> List<(Version, Outcome)> {
+  claim result.size == @records.size
+  claim every at, record in @records {
+    result[at].0 == record.version and record.outcome == result[at].1
+  }
+
   @records.map(record => (record.version, record.outcome else panic("the schedule is idle")))
 }
