@@ -50,6 +50,57 @@ pub type Schedule {
     every other_key, other in @files { key == other_key or file.id != other.id }
   }
 
+  // After a stop, no version waits and none may make another try.
+  claim if @was_stopped {
+    @queue.entries().size == 0 and every _, progress in @running { progress.mark is not :unmarked }
+  }
+
+  // These hold of any step, including one that's added later.
+  claim every method {
+    @workers == old @workers and @tries == old @tries and (@was_stopped or not old @was_stopped)
+  }
+  claim every method {
+    @records.size >= old @records.size and every at, before in old @records {
+      @records[at].version == before.version and may_follow((old self).state(at), @state(at))
+    }
+  }
+
+// Where a version stands, as the claims see it. A canceled one is still running, until its worker
+// gives up the parse call.
+spec type State =
+  | queued
+  | parsing(calls: Int)
+  | canceled(Outcome)
+  | publishing(calls: Int, is_stopped: Bool)
+  | ended(Outcome)
+
+spec fn Schedule.state(self, at: Int) -> State? {
+  record = try @records.get(at)
+  if record.outcome is some(outcome) { return :ended(outcome) }
+  progress = @running.get(record.file) else return :queued
+  if progress.id != VersionId(at) { return :queued }
+  match (progress.phase, progress.mark) {
+    (:parse, :unmarked) => :parsing(progress.calls)
+    (:parse, :replaced) => :canceled(:replaced)
+    (:parse, :withdrawn) => :canceled(:withdrawn)
+    (:parse, :stopped) => :canceled(:stopped)
+    (:publish, mark) => :publishing(progress.calls, mark is :stopped)
+  }
+}
+
+// An outcome never changes, a canceled version can only end for the reason that it was given, and
+// only one that has been publishing can end as published or unpublished.
+spec fn may_follow(before: State?, after: State?) -> Bool {
+  after == before or match before {
+    :queued => after is :parsing(_) | :ended(:replaced | :withdrawn | :stopped)
+    :parsing(_) =>
+      after is :parsing(_) | :canceled(_) | :publishing(_, _) | :ended(:rejected | :failed)
+    :canceled(reason) => after == :ended(reason)
+    :publishing(_, _) => after is :publishing(_, _) | :ended(:published(_) | :unpublished)
+    :ended(_) | none => false
+  }
+}
+
 spec fn key_of(version: Version) -> (Text, Text) { (version.folder, version.name) }
 
 spec fn is_unfinished(records: [Record], id: VersionId, file: FileId) -> Bool {
@@ -73,6 +124,8 @@ pub fn Schedule.apply(edit self, folder: Str, changes: [Change]) {
 }
 
 fn Schedule.accept(edit self, folder: Str, name: Str, sighting: Sighting) {
+  proved require not @was_stopped
+
   id = VersionId(@records.size)
   key: (Text, Text) = (folder, name)
   var file = File { id: FileId(@files.size), latest: id }, number = 1
@@ -105,8 +158,32 @@ fn Schedule.cancel(edit self, folder: Str, name: Str, reason: CancelReason) {
 fn Progress.is_cancelable(self) -> Bool { @phase is :parse and @mark is :unmarked }
 
 pub fn Schedule.stop(edit self) {
+  claim @was_stopped and @records.size == old @records.size
+  claim every at in 0..@records.size {
+    @state(at) == match (old self).state(at) {
+      :queued => :ended(:stopped)
+      :parsing(_) => :canceled(:stopped)
+      :publishing(calls, _) => :publishing(calls, true)
+      unaffected => unaffected
+    }
+  }
+
   @was_stopped = true
-  while @queue.pop_first() is some(waiting) { @records[Int(waiting.key)].outcome = :stopped }
+  while @queue.pop_first() is some(waiting) {
+    invariant @records.size == old @records.size and @queue.is_valid()
+    invariant every entry in @queue.entries() { (old @queue).has(entry.key) }
+    invariant every at, before in old @records {
+      @records[at]
+        == if (old @queue).has(VersionId(at)) and not @queue.has(VersionId(at)) {
+          Record { ..before, outcome: :stopped }
+        } else {
+          before
+        }
+    }
+
+    @records[Int(waiting.key)].outcome = :stopped
+  }
+
   for _, edit progress in @running {
     if progress.phase is :publish or progress.is_cancelable() { progress.mark = :stopped }
   }
