@@ -88,6 +88,26 @@ spec fn Schedule.state(self, at: Int) -> State? {
   }
 }
 
+spec fn is_running(state: State?) -> Bool {
+  state is :parsing(_) | :canceled(_) | :publishing(_, _)
+}
+
+// The position of the file's running version in the records, or -1 if it has none.
+spec fn Schedule.running_at(self, file: FileId) -> Int {
+  if @running.get(file) is some(progress) { Int(progress.id) } else { -1 }
+}
+
+// R6, apart from the order: it's queued, a place is free, and no version of its file is running.
+spec fn Schedule.can_start(self, at: Int) -> Bool {
+  opaque
+  @records.get(at) is some(record)
+    and @state(at) == :queued
+    and @running.size < @workers
+    and every other_at, other in @records {
+      key_of(other.version) != key_of(record.version) or not is_running(@state(other_at))
+    }
+}
+
 // An outcome never changes, a canceled version can only end for the reason that it was given, and
 // only one that has been publishing can end as published or unpublished.
 spec fn may_follow(before: State?, after: State?) -> Bool {
@@ -105,6 +125,23 @@ spec fn key_of(version: Version) -> (Text, Text) { (version.folder, version.name
 
 spec fn is_unfinished(records: [Record], id: VersionId, file: FileId) -> Bool {
   records.get(Int(id)) is some(record) and record.file == file and record.outcome is none
+}
+
+// The same condition, in the terms that `pick` is given.
+proof fn can_start_by_file_id(schedule: Schedule) {
+  claim every at, record in schedule.records {
+    schedule.can_start(at)
+      == (schedule.queue.has(VersionId(at))
+        and schedule.running.size < schedule.workers
+        and not schedule.running.has(record.file))
+  }
+}
+
+// P5, by folder and name.
+pub proof fn one_version_of_a_file_runs(schedule: Schedule, first: Size, second: Size) {
+  require is_running(schedule.state(first)) and is_running(schedule.state(second))
+  claim first == second
+    or key_of(schedule.records[first].version) != key_of(schedule.records[second].version)
 }
 
 pub fn Schedule.new(workers: Workers, tries: Tries) -> Schedule {
@@ -196,8 +233,32 @@ pub fn Schedule.is_stopped(self) -> Bool { @was_stopped }
 pub fn Schedule.start_next(edit self) -> Job? {
   claim if result is some(job) { not (old @running).has(job.file) and @running.has(job.file) }
 
+  // A version that can start does start, and none that was accepted before it could have.
+  claim (result is not none) == any at in 0..@records.size { (old self).can_start(at) }
+  claim if result is some(job) {
+    (old self).can_start(@running_at(job.file))
+      and @state(@running_at(job.file)) == :parsing(0)
+      and @records.get(@running_at(job.file))?.version == job.version
+      and every earlier in 0..@running_at(job.file) { not (old self).can_start(earlier) }
+  }
+
+  // No other version is touched.
+  claim @records == old @records and @was_stopped == old @was_stopped
+  claim every at in 0..@records.size {
+    @state(at) == (old self).state(at) or (result is some(job) and at == @running_at(job.file))
+  }
+
+  proof can_start_by_file_id(self)
   position = try picking.pick(@queue, @running.keys(), @workers)
   (id, file) = @queue.pairs().get(position) else panic("pick gives a position in the queue")
+  prove @queue.entries()[position].key == id and @queue.entries()[position].value == file
+  prove not @running.has(file)
+  prove @can_start(Int(id))
+  prove every entry in @queue.entries() { entry.key >= id or @running.has(entry.value) } by {
+    @queue.is_ascending_when_valid()
+  }
+
+  prove every earlier in 0..Int(id) { not @can_start(earlier) }
   _ = @queue.remove(id)
   @running[file] = Progress { id }
   Job { file, version: @records[Int(id)].version }
