@@ -266,12 +266,45 @@ pub fn Schedule.start_next(edit self) -> Job? {
 
 // True once a running version should give up its parse call.
 pub fn Schedule.is_marked(self, file: FileId) -> Bool {
+  claim if @state(@running_at(file)) is :canceled(_) { result }
+  claim if @state(@running_at(file)) is :parsing(_) { not result }
+
   progress = @running.get(file) else panic("a job runs until its outcome")
   progress.mark is not :unmarked
 }
 
 // Checks for cancellation and enters the publishing state in the same step (R9).
 pub fn Schedule.record_call(edit self, file: FileId, answer: CallResult) -> Step {
+  spec at = (old self).running_at(file)
+  spec before = (old self).state(at)
+
+  // P4: only a version that nothing has canceled is cleared, and only with its valid report.
+  claim (result is :publish(_))
+    == (before is :parsing(_) and answer is :ok(report) and steps.is_valid_grade(report.grade))
+  claim if result is :publish(report) { answer == :ok(report) }
+  claim if before is :canceled(reason) { result == :end(reason) }
+
+  // Parsing and publishing each get all their tries and no more, and a stop leaves none.
+  claim (result is :again)
+    == (answer is :failure
+      and (before is :parsing(calls) | :publishing(calls, false))
+      and calls + 1 < @tries)
+
+  // What the caller is told is what's recorded, and no other version is touched.
+  claim match result {
+    :again => (before is :parsing(calls) and @state(at) == :parsing(calls + 1))
+      or (before is :publishing(calls, _) and @state(at) == :publishing(calls + 1, false))
+    :publish(_) => @state(at) == :publishing(0, false)
+    :end(outcome) => @state(at) == :ended(outcome)
+  }
+
+  claim (result is :end(:published(_))) == (before is :publishing(_, _) and answer is :ok(_))
+  claim if result is :end(:published(report)) { answer == :ok(report) }
+  claim (result is :end(:failed))
+    == (before is :parsing(calls) and answer is :failure and calls + 1 >= @tries)
+  claim @records.size == old @records.size and @was_stopped == old @was_stopped
+  claim every other in 0..@records.size { other == at or @state(other) == (old self).state(other) }
+
   edit progress = @running.get(file) else panic("a job runs until its outcome")
   progress.calls += 1
   step = steps.next_step(progress.phase, answer, progress.calls, @tries, progress.mark)

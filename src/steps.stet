@@ -15,7 +15,7 @@ pub type Step = publish(Report) | again | end(Outcome)
 
 const scouting_scale = [20, 25, 30, 35, 40, 45, 50, 55, 60, 65, 70, 75, 80]
 
-spec fn is_valid_grade(grade: Int) -> Bool { 20 <= grade <= 80 and grade % 5 == 0 }
+pub spec fn is_valid_grade(grade: Int) -> Bool { 20 <= grade <= 80 and grade % 5 == 0 }
 
 // `calls` counts this phase's calls, including the one that gave `answer`.
 pub fn next_step(phase: Phase, answer: CallResult, calls: Int, tries: Tries, mark: Mark) -> Step {
