@@ -50,6 +50,15 @@ pub type Schedule {
     every other_key, other in @files { key == other_key or file.id != other.id }
   }
 
+  // Only a file's newest version can be queued or parsing, so a cancel has just one to reach.
+  claim every at, record in @records {
+    @files.get(key_of(record.version))?.latest == VersionId(at)
+      or (not @queue.has(VersionId(at))
+        and not (@running.get(record.file) is some(progress)
+          and progress.id == VersionId(at)
+          and progress.is_cancelable()))
+  }
+
   // After a stop, no version waits and none may make another try.
   claim if @was_stopped {
     @queue.entries().size == 0 and every _, progress in @running { progress.mark is not :unmarked }
@@ -90,6 +99,28 @@ spec fn Schedule.state(self, at: Int) -> State? {
 
 spec fn is_running(state: State?) -> Bool {
   state is :parsing(_) | :canceled(_) | :publishing(_, _)
+}
+
+// R3. A version that's publishing, canceled already or ended is unaffected.
+spec fn after_cancel(state: State?, reason: CancelReason) -> State? {
+  outcome: Outcome = if reason is :replaced { :replaced } else { :withdrawn }
+  match state {
+    :queued => :ended(outcome)
+    :parsing(_) => :canceled(outcome)
+    unaffected => unaffected
+  }
+}
+
+spec fn after_changes(state: State?, version: Version, folder: Str, changes: [Change]) -> State? {
+  reason = cancel_of(version.name, changes) else return state
+  if version.folder == folder { after_cancel(state, reason) } else { state }
+}
+
+// The reason of the first cancel that has this name.
+spec fn cancel_of(name: Str, changes: [Change]) -> CancelReason? {
+  last = try changes.last()
+  if cancel_of(name, changes[..changes.size - 1]) is some(reason) { return reason }
+  if last is :cancel(canceled, reason) and canceled == name { reason } else { none }
 }
 
 // The position of the file's running version in the records, or -1 if it has none.
@@ -152,7 +183,20 @@ pub fn Schedule.new(workers: Workers, tries: Tries) -> Schedule {
 pub fn Schedule.apply(edit self, folder: Str, changes: [Change]) {
   require not @was_stopped
 
-  for change in changes {
+  // A cancel reaches the queued or parsing version of its own folder and name, and no other (R3).
+  claim every at, record in old @records {
+    @state(at) == after_changes((old self).state(at), record.version, folder, changes)
+  }
+
+  for done, change in changes {
+    invariant not @was_stopped and @workers == old @workers and @tries == old @tries
+    invariant @records.size >= old @records.size
+    invariant every at, record in old @records {
+      @records[at].version == record.version
+        and @state(at)
+          == after_changes((old self).state(at), record.version, folder, changes[..done])
+    }
+
     match change {
       :accept(name, sighting) => @accept(folder, name, sighting)
       :cancel(name, reason) => @cancel(folder, name, reason)
@@ -162,11 +206,17 @@ pub fn Schedule.apply(edit self, folder: Str, changes: [Change]) {
 
 fn Schedule.accept(edit self, folder: Str, name: Str, sighting: Sighting) {
   proved require not @was_stopped
+  claim @records.size == old @records.size + 1 and not @was_stopped
+  claim every at in 0..old @records.size { @state(at) == (old self).state(at) }
 
   id = VersionId(@records.size)
   key: (Text, Text) = (folder, name)
   var file = File { id: FileId(@files.size), latest: id }, number = 1
   if @files.get(key) is some(known) {
+    if @can_cancel(known) {
+      panic("a run is canceled before the file's next one is accepted")
+    }
+
     file.id = known.id
     number = @records[Int(known.latest)].version.number + 1
   }
@@ -176,7 +226,21 @@ fn Schedule.accept(edit self, folder: Str, name: Str, sighting: Sighting) {
   _ = @queue.put(id, file.id)
 }
 
+fn Schedule.can_cancel(self, file: File) -> Bool {
+  @queue.has(file.latest) or (@running.get(file.id) is some(progress) and progress.is_cancelable())
+}
+
 fn Schedule.cancel(edit self, folder: Str, name: Str, reason: CancelReason) {
+  claim @records.size == old @records.size and @was_stopped == old @was_stopped
+  claim every at, record in old @records {
+    @state(at)
+      == if record.version.folder == folder and record.version.name == name {
+        after_cancel((old self).state(at), reason)
+      } else {
+        (old self).state(at)
+      }
+  }
+
   key: (Text, Text) = (folder, name)
   file = @files.get(key) else panic("only an accepted run is canceled")
   mark: Mark = match reason {

@@ -71,3 +71,18 @@ test "a stop ends what's queued or parsing, and a publish gets no further try" {
   for file in [a, b] { _ = schedule.record_call(file, :failure) }
   expect schedule.outcomes().map(pair => pair.1) == [:unpublished, :stopped, :stopped]
 }
+
+test "a cancel reaches neither a namesake in another folder nor the file's publishing version" {
+  var schedule = schedule_with(["a"], 2)
+  east = schedule.start("a")
+  _ = schedule.record_call(east, :ok(ruiz))
+  schedule.apply("west", [:accept("a", seen)])
+  west = schedule.start("a")
+  schedule.apply("east", [:cancel("a", :replaced)])
+  schedule.apply("east", [:accept("a", seen)])
+  schedule.apply("east", [:cancel("a", :withdrawn)])
+  expect schedule.record_call(east, :failure) == :again
+  expect schedule.record_call(east, :ok(ruiz)) == :end(:published(ruiz))
+  expect schedule.record_call(west, :bad) == :end(:rejected)
+  expect schedule.outcomes().map(pair => pair.1) == [:published(ruiz), :rejected, :withdrawn]
+}
