@@ -50,6 +50,11 @@ pub type Schedule {
     every other_key, other in @files { key == other_key or file.id != other.id }
   }
 
+  // A file's versions are numbered 1, 2, 3 and so on (R2).
+  claim every at, record in @records {
+    record.version.number == 1 + count_of_file(@records[..at], key_of(record.version))
+  }
+
   // Only a file's newest version can be queued or parsing, so a cancel has just one to reach.
   claim every at, record in @records {
     @files.get(key_of(record.version))?.latest == VersionId(at)
@@ -116,6 +121,18 @@ spec fn after_changes(state: State?, version: Version, folder: Str, changes: [Ch
   if version.folder == folder { after_cancel(state, reason) } else { state }
 }
 
+spec fn acceptances(changes: [Change]) -> [Change] {
+  changes.filter(change => change is :accept(_, _))
+}
+
+// True if the version is the one that was accepted, and is queued unless `changes` also cancels it.
+spec fn Schedule.is_new(self, at: Int, folder: Str, accepted: Change, changes: [Change]) -> Bool {
+  @records.get(at)?.version is some(version)
+    and version.folder == folder
+    and accepted == :accept(version.name, version.sighting)
+    and (@state(at) == :queued or cancel_of(version.name, changes) is not none)
+}
+
 // The reason of the first cancel that has this name.
 spec fn cancel_of(name: Str, changes: [Change]) -> CancelReason? {
   last = try changes.last()
@@ -154,6 +171,10 @@ spec fn may_follow(before: State?, after: State?) -> Bool {
 
 spec fn key_of(version: Version) -> (Text, Text) { (version.folder, version.name) }
 
+spec fn count_of_file(records: [Record], key: (Text, Text)) -> Int {
+  records.count(record => key_of(record.version) == key)
+}
+
 spec fn is_unfinished(records: [Record], id: VersionId, file: FileId) -> Bool {
   records.get(Int(id)) is some(record) and record.file == file and record.outcome is none
 }
@@ -165,6 +186,22 @@ proof fn can_start_by_file_id(schedule: Schedule) {
       == (schedule.queue.has(VersionId(at))
         and schedule.running.size < schedule.workers
         and not schedule.running.has(record.file))
+  }
+}
+
+proof fn latest_number_counts_all(schedule: Schedule, key: (Text, Text)) {
+  spec records = schedule.records
+  claim count_of_file(records, key)
+    == if schedule.files.get(key) is some(file) {
+      records[Int(file.latest)].version.number
+    } else {
+      0
+    }
+
+  if schedule.files.get(key) is some(file) {
+    at = Int(file.latest)
+    prove count_of_file(records[at + 1..], key) == 0
+    prove records == records[..at] + [records[at]] + records[at + 1..]
   }
 }
 
@@ -188,9 +225,19 @@ pub fn Schedule.apply(edit self, folder: Str, changes: [Change]) {
     @state(at) == after_changes((old self).state(at), record.version, folder, changes)
   }
 
+  // Each acceptance adds one version to the end of the queue, in the order given (R6).
+  claim @records.size == old @records.size + acceptances(changes).size
+  claim every at in (old @records.size)..@records.size {
+    @is_new(at, folder, acceptances(changes)[at - old @records.size], changes)
+  }
+
   for done, change in changes {
     invariant not @was_stopped and @workers == old @workers and @tries == old @tries
-    invariant @records.size >= old @records.size
+    invariant @records.size == old @records.size + acceptances(changes[..done]).size
+    invariant every at in (old @records.size)..@records.size {
+      @is_new(at, folder, acceptances(changes[..done])[at - old @records.size], changes[..done])
+    }
+
     invariant every at, record in old @records {
       @records[at].version == record.version
         and @state(at)
@@ -208,6 +255,7 @@ fn Schedule.accept(edit self, folder: Str, name: Str, sighting: Sighting) {
   proved require not @was_stopped
   claim @records.size == old @records.size + 1 and not @was_stopped
   claim every at in 0..old @records.size { @state(at) == (old self).state(at) }
+  claim @is_new(old @records.size, folder, :accept(name, sighting), [])
 
   id = VersionId(@records.size)
   key: (Text, Text) = (folder, name)
@@ -221,8 +269,10 @@ fn Schedule.accept(edit self, folder: Str, name: Str, sighting: Sighting) {
     number = @records[Int(known.latest)].version.number + 1
   }
 
+  prove number == 1 + count_of_file(@records, key) by { latest_number_counts_all(self, key) }
   @files[key] = file
   @records.push(Record { version: Version { folder, name, number, sighting }, file: file.id })
+  prove every at in 0..=Int(id) { @records[..at] == (old @records)[..at] }
   _ = @queue.put(id, file.id)
 }
 
