@@ -1,11 +1,17 @@
 // What one folder's watch remembers between scans (R2 to R5).
 import ./reports { CancelReason, Listing, Sighting }
-import ./sightings { Run }
+import ./sightings { Run, Verdict }
 
 const failures_until_lost = 3
 
 // What a scan asks of the named file's versions.
 pub type Change = accept(Text, Sighting) | cancel(Text, CancelReason)
+
+pub spec fn Change.file_name(self) -> Str {
+  match self {
+    :accept(name, _) | :cancel(name, _) => name
+  }
+}
 
 pub type Watch {
   pub readonly folder: Text,
@@ -14,10 +20,39 @@ pub type Watch {
   failures_in_a_row: Int = 0,
 }
 
-pub fn Watch.new(folder: Str) -> Watch { Watch { folder } }
+// The file's current run, which has no sighting if the last successful scan didn't show it.
+pub spec fn Watch.run_of(self, name: Str) -> Run { @runs.get(name) else Run {} }
+
+pub spec fn Watch.verdict(self, name: Str, listing: Listing) -> Verdict {
+  sightings.judge(@run_of(name), listing.get(name))
+}
+
+// True if the verdict on the change's file calls for it.
+pub spec fn Watch.calls_for(self, change: Change, listing: Listing) -> Bool {
+  match change {
+    :accept(name, sighting) => @verdict(name, listing).accepts and listing.get(name) == sighting
+    :cancel(name, reason) => @verdict(name, listing).cancels == reason
+  }
+}
+
+pub fn Watch.new(folder: Str) -> Watch {
+  claim result.folder == folder and result.failures_in_a_row == 0
+  claim every name: Text { result.run_of(name) == Run {} }
+
+  Watch { folder }
+}
 
 // Takes in a successful scan. The acceptances that it returns are in name byte order.
 pub fn Watch.record_listing(edit self, listing: Listing) -> List<Change> {
+  // Every file is judged by P1, shown or not, and the changes are just those that this calls for.
+  claim every name: Text { @run_of(name) == (old self).verdict(name, listing).run }
+  claim every change: Change { result.has(change) == (old self).calls_for(change, listing) }
+  claim every later in 0..result.size {
+    every at in 0..later { result[at].file_name() < result[later].file_name() }
+  }
+
+  claim @failures_in_a_row == 0 and @folder == old @folder
+
   previous = replace(edit @runs, Map())
   @failures_in_a_row = 0
 
@@ -25,7 +60,27 @@ pub fn Watch.record_listing(edit self, listing: Listing) -> List<Change> {
   names.sort()
 
   var changes = List<Change>()
-  for name in names {
+  prove every name: Text { names.has(name) == (listing.has(name) or previous.has(name)) }
+  prove every later in 0..names.size {
+    every at in 0..later { names[at] < names[later] }
+  }
+
+  for done, name in names {
+    invariant @failures_in_a_row == 0 and @folder == old @folder
+    invariant every other: Text {
+      @run_of(other)
+        == if names[..done].has(other) { (old self).verdict(other, listing).run } else { Run {} }
+    }
+
+    invariant every change: Change {
+      changes.has(change)
+        == (names[..done].has(change.file_name()) and (old self).calls_for(change, listing))
+    }
+
+    invariant every later in 0..changes.size {
+      every at in 0..later { changes[at].file_name() < changes[later].file_name() }
+    }
+
     verdict = sightings.judge(previous.get(name) else Run {}, listing.get(name))
     if verdict.cancels is some(reason) { changes.push(:cancel(name, reason)) }
 
@@ -39,15 +94,24 @@ pub fn Watch.record_listing(edit self, listing: Listing) -> List<Change> {
 
 // Takes in a scan that failed or timed out.
 pub fn Watch.record_failure(edit self) {
-  claim identical(@runs, old @runs)
+  claim identical(@runs, old @runs) and @folder == old @folder
+  claim @failures_in_a_row == old @failures_in_a_row + 1
 
   @failures_in_a_row += 1
 }
 
-pub fn Watch.is_lost(self) -> Bool { @failures_in_a_row >= failures_until_lost }
+pub fn Watch.is_lost(self) -> Bool {
+  claim result == (@failures_in_a_row >= 3)
+
+  @failures_in_a_row >= failures_until_lost
+}
 
 // The files of the last successful scan whose runs weren't accepted.
 pub fn Watch.unsettled(self) -> Listing {
+  claim every name: Text {
+    result.get(name) == if @run_of(name).is_accepted { none } else { @run_of(name).sighting }
+  }
+
   var files = Listing()
   for name, run in @runs {
     if run.sighting is some(sighting) and not run.is_accepted { files[name] = sighting }
