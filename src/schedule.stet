@@ -1,9 +1,12 @@
 // Follows every accepted version, from the queue through its calls to its outcome (R3, R6 and R9 to
 // R11). No method waits, so each is one indivisible step for the tasks that share a Schedule.
+part schedule_scans
+
 import ./picking { FileId, Queue, VersionId, Workers }
-import ./reports { CancelReason, Outcome, Sighting, Version }
+import ./reports { CancelReason, Listing, Outcome, Sighting, Version }
+import ./sightings { Run }
 import ./steps { CallResult, Mark, Phase, Step, Tries }
-import ./watches { Change }
+import ./watches { Change, Watch }
 
 // A version that has started. It's known by its file, which has no other running version.
 pub data Job { file: FileId, version: Version }
@@ -135,6 +138,9 @@ spec fn Schedule.is_new(self, at: Int, folder: Str, accepted: Change, changes: [
 
 // The reason of the first cancel that has this name.
 spec fn cancel_of(name: Str, changes: [Change]) -> CancelReason? {
+  claim if result is some(reason) { changes.has(:cancel(name, reason)) }
+  claim every reason: CancelReason { result is not none or not changes.has(:cancel(name, reason)) }
+
   last = try changes.last()
   if cancel_of(name, changes[..changes.size - 1]) is some(reason) { return reason }
   if last is :cancel(canceled, reason) and canceled == name { reason } else { none }
