@@ -35,6 +35,8 @@ const marks_changed = tasks.Notify.new()
 
 // Returns once every watch has ended and every version has an outcome (R12).
 pub fn run(folders: [Text], settings: Settings) -> Summary {
+  claim never uses Outside.publish except [run_to_outcome]
+
   with Versions = Schedule(settings.workers, settings.tries) {
     watches = tasks.cancel_when(
       () => watch_all(folders, settings),
@@ -103,6 +105,21 @@ fn work(deadline: Duration) {
 }
 
 fn run_to_outcome(job: Job, deadline: Duration) {
+  // Only this job's version is published, and only with the report that the Schedule cleared.
+  claim before Outside.publish(version, report) {
+    version == job.version and Versions.record_call(job.file, _) returned :publish(report)
+  }
+
+  // Nothing is parsed or published once the Schedule has given the outcome.
+  claim before Outside.publish(_, _) { last Versions.record_call returned :publish(_) | :again }
+  claim before Outside.parse(version) {
+    version == job.version
+      and (Versions.record_call never called or last Versions.record_call returned :again)
+  }
+
+  claim before Versions.record_call(file, _) { file == job.file }
+  claim last Versions.record_call returned :end(_)
+
   var cleared: Report? = none  // The report, once the Schedule has let its publishing begin.
   loop {
     answer = match cleared {
@@ -120,6 +137,13 @@ fn run_to_outcome(job: Job, deadline: Duration) {
 
 // Gives up the call as soon as the version is marked (R10). The mark then decides the outcome.
 fn parse(job: Job, deadline: Duration) -> CallResult {
+  claim Outside.parse.calls.size == 1
+  claim every report: Report {
+    (result == :ok(report)) == (Outside.parse returned :parsed(report))
+  }
+
+  claim (result is :bad) == (Outside.parse returned :bad)
+
   answer = tasks.cancel_when(
     () => tasks.limit_waits(deadline, () => Outside.parse(job.version)),
     () => {
@@ -135,6 +159,9 @@ fn parse(job: Job, deadline: Duration) -> CallResult {
 }
 
 fn publish(job: Job, report: Report, deadline: Duration) -> CallResult {
+  claim Outside.publish.calls.size == 1
+  claim result == if Outside.publish returned :published { :ok(report) } else { :failure }
+
   match tasks.limit_waits(deadline, () => Outside.publish(job.version, report)) {
     :published => :ok(report)
     :failed | :timed_out | :canceled | :malformed => :failure
