@@ -18,6 +18,18 @@ type State = queued | parsing(Outside.parse) | publishing(Text, Outside.publish)
 type Version { subject: Subject, state: State = :queued, calls: Int = 0, due: Duration = 0s }
 type Event = scan_ends(Int) | call_ends(Int) | stop
 
+// The rare turns that a run can take, so that a test can tell whether its scenarios reach them.
+pub type Turn =
+  | scan_just_in_time
+  | scan_at_deadline
+  | late_scan
+  | late_scan_loses_folder
+  | no_parse_line
+  | no_publish_line
+
+// The lines are the final list, and then how long the run takes.
+pub data Prediction { lines: List<Text>, turns: Set<Turn> }
+
 type Model {
   scenario: Scenario,
   settings: Settings,
@@ -27,17 +39,20 @@ type Model {
   versions: List<Version> = [],
   parse_calls: List<Subject> = [],
   publish_calls: List<Subject> = [],
+  turns: Set<Turn> = Set(),
 }
 
-// Returns the final list and how long the run takes, or none if two events coincide, since R13
-// then allows more than one answer.
-pub fn predict(scenario: Scenario, settings: Settings) -> List<Text>? {
+// Returns none if two events coincide, since R13 then allows more than one answer.
+pub fn predict(scenario: Scenario, settings: Settings) -> Prediction? {
   folders = scenario.scans.keys().sorted().map(name => Folder { name })
   var model = Model { scenario, settings, folders }
   for at in 0..folders.size { model.plan_scan(at, 0s) }
   loop {
     events = model.coming_events()
-    if events.all(((_, event)) => event is :stop) { return model.lines() }
+    if events.all(((_, event)) => event is :stop) {
+      return Prediction { lines: model.lines(), turns: model.turns }
+    }
+
     if events.size > 1 and events[0].0 == events[1].0 { return none }
     model.now = events[0].0
     match events[0].1 {
@@ -87,11 +102,21 @@ fn Model.plan_scan(edit self, at: Int, wait: Duration) {
 
 fn Model.end_scan(edit self, at: Int) {
   answer = @next_scan(@folders[at]).1
+  @note_scan_turns(@folders[at])
   @folders[at].scans_made += 1
   @folders[at].due = none
   if answer is :closed { return }
   if answer is :listed(listing) { @compare(at, listing) } else { @folders[at].failures += 1 }
   if @folders[at].failures < 3 { @plan_scan(at, @settings.interval) }
+}
+
+fn Model.note_scan_turns(edit self, folder: Folder) {
+  some(:after(delay, :listed(_))) = @scenario.scans[folder.name].get(folder.scans_made) else return
+  if delay == @settings.deadline - 1ms { @turns.add(:scan_just_in_time) }
+  if delay == @settings.deadline { @turns.add(:scan_at_deadline) }
+  if delay > @settings.deadline {
+    @turns.add(if folder.failures == 2 { :late_scan_loses_folder } else { :late_scan })
+  }
 }
 
 fn Model.compare(edit self, at: Int, listing: Listing) {
@@ -143,6 +168,7 @@ fn reply_to<T: Copy>(
 fn Model.call_parse(edit self, at: Int, calls: Int) {
   subject = @versions[at].subject
   @parse_calls.push(subject)
+  if not @scenario.parses.has(subject) { @turns.add(:no_parse_line) }
   reply = reply_to(@parse_calls, subject, @scenario.parses, Outside.parse.failed)
   (time, answer) = @within_deadline(reply, Outside.parse.failed)
   @versions[at] = Version { subject, state: :parsing(answer), calls, due: @now + time }
@@ -151,6 +177,7 @@ fn Model.call_parse(edit self, at: Int, calls: Int) {
 fn Model.call_publish(edit self, at: Int, calls: Int, report: Str) {
   subject = @versions[at].subject
   @publish_calls.push(subject)
+  if not @scenario.publishes.has(subject) { @turns.add(:no_publish_line) }
   reply = reply_to(@publish_calls, subject, @scenario.publishes, Outside.publish.published)
   (time, answer) = @within_deadline(reply, Outside.publish.failed)
   @versions[at] = Version { subject, state: :publishing(report, answer), calls, due: @now + time }

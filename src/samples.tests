@@ -13,6 +13,7 @@ const sightings = ["1:1", "1:2", "0:1"]
 // Every delay is a multiple of `grain` milliseconds, so a coarse one makes many events coincide.
 pub fn make(seed: Int, grain: Int) -> Sample {
   var maker = Maker { rng: random.new(seed), grain }
+  maker.choose_deadline()
   for folder in folders.first_items(1 + maker.rng.below(3)) {
     maker.add_scans(folder)
     for name in names {
@@ -20,21 +21,38 @@ pub fn make(seed: Int, grain: Int) -> Sample {
     }
   }
 
-  if maker.rng.below(3) == 0 { maker.lines.push("stop {maker.delay(4000)}") }
+  if maker.rng.below(3) == 0 {
+    maker.lines.push("stop {maker.delay(4 * max(maker.deadline, 1000))}")
+  }
+
   Sample {
     scenario: scenario.read(maker.lines.join("\n")),
     settings: Settings {
       interval: Duration.from_ms(maker.delay(200)),
       workers: 1 + maker.rng.below(4),
       tries: 1 + maker.rng.below(3),
-      deadline: 1s,
+      deadline: Duration.from_ms(maker.deadline),
     },
   }
 }
 
-type Maker { rng: Rng, grain: Int, lines: List<Text> = [] }
+type Maker { rng: Rng, grain: Int, deadline: Int = 1000, lines: List<Text> = [] }
 
 fn Maker.delay(edit self, most: Int) -> Int { @rng.below(most / @grain + 1) * @grain }
+
+// Two thirds of the samples leave the default, for one that may be shorter than an interval or a
+// quick scan, or far longer.
+fn Maker.choose_deadline(edit self) {
+  if @rng.below(3) > 0 {
+    @deadline = @grain + @delay(if @rng.below(2) == 0 { 400 } else { 5000 })
+  }
+}
+
+// How long an answer takes. Now and then it's just in time, right at the deadline or late.
+fn Maker.answer_time(edit self, usual: Int) -> Int {
+  if @rng.below(10) > 0 { return @delay(usual) }
+  [@deadline - @grain, @deadline, @deadline + @grain, 3 * @deadline][@rng.below(4)]
+}
 
 fn Maker.one_of(edit self, choices: [Str]) -> Text { choices[@rng.below(choices.size)] }
 
@@ -48,22 +66,24 @@ fn Maker.add_scans(edit self, folder: Str) {
     }
 
     ending = if @rng.below(5) == 0 { @one_of(["fail", "fail", "silent"]) } else { listing }
-    @lines.push("scan {folder} {@delay(200)} {ending}")
+    @lines.push("scan {folder} {@answer_time(200)} {ending}")
   }
 }
 
 fn Maker.add_calls(edit self, subject: Str) {
-  for _ in 0..1 + @rng.below(3) {
+  usual = @deadline + @deadline / 10
+  parse_lines = if @rng.below(8) == 0 { 0 } else { 1 + @rng.below(3) }
+  for _ in 0..parse_lines {
     ending = if @rng.below(3) == 0 {
       @one_of(["fail", "silent", "bad", "ok Diaz 57"])
     } else {
       "ok Ito {20 + 5 * @rng.below(13)}"
     }
 
-    @lines.push("parse {subject} {@delay(1100)} {ending}")
+    @lines.push("parse {subject} {@answer_time(usual)} {ending}")
   }
 
   for _ in 0..@rng.below(3) {
-    @lines.push("publish {subject} {@delay(1100)} {@one_of(["ok", "ok", "fail", "silent"])}")
+    @lines.push("publish {subject} {@answer_time(usual)} {@one_of(["ok", "ok", "fail", "silent"])}")
   }
 }

@@ -1,6 +1,6 @@
 // These tests play scenarios in simulated time, so each knows exactly when its run ends.
 import sim
-import ./model
+import ./model { Turn }
 import ./player { Player, Replies, Unused }
 import ./samples
 import ./scenario { Scenario }
@@ -46,6 +46,19 @@ test "a version goes on after its folder is lost, and later scans aren't made" {
       "total 1 published 1",
       "took 10000",
     ]
+}
+
+test "a scan's answer counts only if it comes before the deadline" {
+  scans: List<Str> = ["scan a 0 ok r=1:1", "scan a 250 ok r=2:1", "scan a 9000 ok"]
+  expect play(scans, Settings { interval: 0ms, deadline: 251ms })
+    == ["a/r - 2:1 unsettled", "total 0 published 0", "took 501"]
+  expect play(scans, Settings { interval: 0ms, deadline: 250ms })
+    == ["a/r - 1:1 unsettled", "total 0 published 0", "took 500"]
+}
+
+test "a version with no parse line fails at once, on every try" {
+  expect play(["scan a 0 ok r=1:1", "scan a 0 ok r=1:1"], Settings { interval: 0ms, tries: 10 })
+    == ["a/r 1 1:1 failed", "total 1 published 0", "took 0"]
 }
 
 test "canceling a parse frees its place at once" {
@@ -135,17 +148,30 @@ test "a stop that's never reached isn't waited for" {
 
 test "the list and the running time match a plain model's" {
   set_time_limit(120s)
-  var compared = 0, words = Set<Text>()
-  for seed in 0..500 {
+  var compared = 0, words = Set<Text>(), turns = List<Turn>(), deadlines = Set<Int>()
+  for seed in 0..800 {
     sample = samples.make(seed, grain: 1)
     expected = model.predict(sample.scenario, sample.settings) else continue
-    expect (seed, play_scenario(sample.scenario, sample.settings)) == (seed, expected)
+    expect (seed, play_scenario(sample.scenario, sample.settings)) == (seed, expected.lines)
     compared += 1
-    for word in expected.join(" ").words() { words.add(word) }
+    for word in expected.lines.join(" ").words() { words.add(word) }
+    turns.extend(expected.turns.keys())
+    deadlines.add(sample.settings.deadline.ms())
   }
 
   // The samples with no ties are most of them, and show every kind of line.
-  expect compared >= 300
+  expect compared >= 480
   kinds = "lost unsettled published replaced withdrawn rejected failed unpublished stopped"
   expect kinds.words().all(kind => words.has(kind))
+
+  // They also take each rare turn often, under many deadlines.
+  expect Turn.all.filter(turn => turns.count(taken => taken == turn) < 20).is_empty()
+  expect deadlines.size >= 200
+}
+
+// Unlike the test above, this one gets new scenarios from `stet test --for`.
+test "the plain model agrees for any seed" (seed: Int) {
+  sample = samples.make(seed, grain: 1)
+  expected = model.predict(sample.scenario, sample.settings) else return
+  expect play_scenario(sample.scenario, sample.settings) == expected.lines
 }
