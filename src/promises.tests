@@ -1,5 +1,6 @@
-// Tests P4 to P6 by recording the watcher's calls and judging them from outside. Unlike the model,
-// this holds whichever way simultaneous events are taken, so its scenarios are full of them.
+// Tests P4 to P6, and that nothing is left waiting, by recording the watcher's calls and judging
+// them from outside. Unlike the model, this holds whichever way simultaneous events are taken, so
+// its scenarios are full of them.
 import sim
 import ./outside { Outside }
 import ./player { Player, Replies, Unused }
@@ -13,42 +14,51 @@ type Event =
   | parse_began(Version)
   | publish_began(Version)
   | call_ended(Version)
+  | published(Version, Report)
   | stop(MonotonicTime)
+  | time_passed
 
-type EventList { events: List<Event> = [] }
+type EventList { events: List<Event> = [], latest: MonotonicTime? = none }
 
-fn EventList.add(edit self, take event: Event) { @events.push(event) }
+fn EventList.add(edit self, take event: Event, now: MonotonicTime) {
+  if @latest != now { @events.push(:time_passed) }
+  @latest = now
+  @events.push(event)
+}
 
 fn EventList.all(self) -> List<Event> { @events }
 
 shared port Events = EventList { add, all }
+
+fn note(take event: Event) { Events.add(event, Clock.monotonic()) }
 
 type Recorder {}
 
 Recorder is Outside {
   fn scan(self, folder: Str) -> Outside.scan {
     answer = Outside.scan(folder)
-    if answer is :listed(listing) { Events.add(:listed(folder, listing)) }
+    if answer is :listed(listing) { note(:listed(folder, listing)) }
     answer
   }
 
   fn parse(self, version: Version) -> Outside.parse {
-    Events.add(:parse_began(version))
+    note(:parse_began(version))
     answer = Outside.parse(version)
-    Events.add(:call_ended(version))
+    note(:call_ended(version))
     answer
   }
 
   fn publish(self, version: Version, report: Report) -> Outside.publish {
-    Events.add(:publish_began(version))
+    note(:publish_began(version))
     answer = Outside.publish(version, report)
-    Events.add(:call_ended(version))
+    if answer is :published { note(:published(version, report)) }
+    note(:call_ended(version))
     answer
   }
 
   fn wait_for_stop(self) -> Outside.wait_for_stop {
     answer = Outside.wait_for_stop()
-    if answer is :requested { Events.add(:stop(Clock.monotonic())) }
+    if answer is :requested { note(:stop(Clock.monotonic())) }
     answer
   }
 }
@@ -104,7 +114,7 @@ fn expect_running_is_limited(events: [Event], workers: Int) {
   var running = List<Version>()
   for at, event in events {
     if event is :parse_began(version) and not running.has(version) {
-      expect not running.any(other => other.folder == version.folder and other.name == version.name)
+      expect not running.any(other => is_same_file(other, version))
       running.push(version)
       expect running.size <= workers
     }
@@ -127,10 +137,51 @@ fn expect_one_line_each(events: [Event], list: Str) {
   expect lines.size == accepted.size + others + 1
 }
 
+// The list tells analysts the truth about what was published, and what may have been.
+fn expect_list_matches_calls(events: [Event], summary: Summary) {
+  for (version, outcome) in summary.outcomes {
+    reports = events.filter_map(event => {
+      if event is :published(sent, report) and sent == version { some(report) } else { none }
+    })
+
+    if outcome is :published(report) {
+      expect reports == [report]
+    } else {
+      expect reports.is_empty()
+    }
+
+    expect events.has(:publish_began(version)) == (outcome is :published(_) | :unpublished)
+  }
+}
+
+// R6 and R10, which a lost wake-up would break. Whenever time passes, no canceled version is still
+// being parsed, and none that could start is still queued.
+fn expect_nothing_is_left_waiting(events: [Event], workers: Int) {
+  var in_call = List<Version>()
+  for at, event in events {
+    match event {
+      :parse_began(version) | :publish_began(version) => in_call.push(version)
+      :call_ended(version) => in_call.retain(other => other != version)
+      :time_passed => {
+        past = events[..at]
+        current = versions_after(past).1
+        expect in_call.all(version => current.has(version) or past.has(:publish_began(version)))
+        for version in current.filter(version => not past.has(:parse_began(version))) {
+          expect in_call.size == workers or in_call.any(other => is_same_file(other, version))
+        }
+      }
+      :listed(_, _) | :published(_, _) | :stop(_) => {}
+    }
+  }
+}
+
+fn is_same_file(a: Version, b: Version) -> Bool { a.folder == b.folder and a.name == b.name }
+
 fn expect_promises(sample: Sample, summary: Summary, events: [Event]) {
   expect_nothing_canceled_is_published(events)
   expect_running_is_limited(events, sample.settings.workers)
   expect_one_line_each(events, summary.text())
+  expect_list_matches_calls(events, summary)
 }
 
 test "the promises hold when events coincide, and a stop takes at most one deadline" (
@@ -141,9 +192,18 @@ test "the promises hold when events coincide, and a stop takes at most one deadl
   sample = samples.make(seed, grain: if is_coarse { 500 } else { 100 })
   (summary, events) = record(sample)
   expect_promises(sample, summary, events)
+  expect_nothing_is_left_waiting(events, sample.settings.workers)
   for event in events {
     if event is :stop(time) { expect Clock.monotonic() - time <= sample.settings.deadline }
   }
+}
+
+test "nothing is left waiting, however the tasks of one instant are ordered" (seed: Int) {
+  set_time_limit(120s)
+  sim.set_max_delay(0ms)
+  sample = samples.make(seed, grain: 100)
+  (_, events) = simulate(only: [], () => record(sample))
+  expect_nothing_is_left_waiting(events, sample.settings.workers)
 }
 
 test "the promises hold however tasks are ordered and delayed" (seed: Int) {
