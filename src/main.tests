@@ -136,6 +136,28 @@ test "a publish that never answers leaves its version unpublished" with scenario
   })
 }
 
+test "each option reaches the watcher" with scenarios {
+  lines: List<Str> = [
+    "scan e 0 ok a=1:1 b=1:1",
+    "scan e 0 ok a=1:1 b=1:1",
+    "scan e 0 ok a=1:1",
+    "parse e a 1:1 600 ok Ito 45",
+    "parse e b 1:1 0 fail",
+    "parse e b 1:1 0 ok Kim 50",
+  ]
+  (arguments, a, b) = each(
+    ("", "published Ito 45", "published Kim 50"),
+    ("--workers 1", "published Ito 45", "withdrawn"),
+    ("--workers 1 --interval 900", "published Ito 45", "published Kim 50"),
+    ("--tries 1", "published Ito 45", "failed"),
+    ("--deadline 400", "failed", "published Kim 50"),
+  )
+  with_scenario(lines, () => {
+    listed = run_command("{arguments} s.txt").stdout
+    expect listed.lines().first_items(2) == ["e/a 1 1:1 {a}", "e/b 1 1:1 {b}"]
+  })
+}
+
 test "an empty scenario has nothing to watch" with scenarios {
   with_scenario([], () => {
     expect run_command("s.txt") == complete(["total 0 published 0"])

@@ -146,6 +146,31 @@ test "a stop that's never reached isn't waited for" {
   expect play(["scan a 0 ok", "stop 3600000"]) == ["total 0 published 0", "took 300"]
 }
 
+test "every worker is used, and no more, up to the limit of 64" {
+  workers: Workers = each(1, 5, 63, 64)
+  files = List.filled_by(64, number => "f{number}")
+  scan = "scan a 0 ok {files.map(name => "{name}=1:1").join(" ")}"
+  script = [scan, scan] + files.map(name => "parse a {name} 1:1 100 ok Ito 45")
+  lines = play_scenario(scenario.read(script.join("\n")), Settings { interval: 0ms, workers })
+  expect lines.last_items(2) == ["total 64 published 64", "took {100 * 64.ceil_div(workers)}"]
+}
+
+test "the longest interval and deadline, and the most tries, are used in full" {
+  var script: List<Str> = ["scan a 3599999 ok r=1:1", "scan a 0 ok r=1:1"]
+  script.grow_by(9, "parse a r 1:1 0 silent")
+  script += ["parse a r 1:1 3599999 ok Ito 45", "publish a r 1:1 3600000 ok"]
+  expect play(script, Settings { interval: 1h, tries: 10, deadline: 1h })
+    == ["a/r 1 1:1 unpublished", "total 1 published 0", "took {(22h - 2ms).ms()}"]
+}
+
+// A scenario can't break a call, but a real folder could.
+test "a scan that breaks counts as a failure" {
+  for _ in 0..3 { Outside.scan.answer_next(:malformed) }
+  with Replies = Unused { scenario: scenario.read("scan a 0 ok") }, Outside = Player {} {
+    expect run(["a"], Settings {}).text() == "a/ lost\ntotal 0 published 0\n"
+  }
+}
+
 test "the list and the running time match a plain model's" {
   set_time_limit(120s)
   var compared = 0, words = Set<Text>(), turns = List<Turn>(), deadlines = Set<Int>()
