@@ -64,7 +64,8 @@ pub type Schedule {
       or (not @queue.has(VersionId(at))
         and not (@running.get(record.file) is some(progress)
           and progress.id == VersionId(at)
-          and progress.is_cancelable()))
+          and progress.phase is :parse
+          and progress.mark is :unmarked))
   }
 
   // After a stop, no version waits and none may make another try.
@@ -206,7 +207,6 @@ proof fn latest_number_counts_all(schedule: Schedule, key: (Text, Text)) {
 
   if schedule.files.get(key) is some(file) {
     at = Int(file.latest)
-    prove count_of_file(records[at + 1..], key) == 0
     prove records == records[..at] + [records[at]] + records[at + 1..]
   }
 }
@@ -219,6 +219,9 @@ pub proof fn one_version_of_a_file_runs(schedule: Schedule, first: Size, second:
 }
 
 pub fn Schedule.new(workers: Workers, tries: Tries) -> Schedule {
+  claim result.workers == workers and result.tries == tries
+  claim result.records.is_empty() and not result.was_stopped
+
   Schedule { workers, tries, queue: Queue.new() }
 }
 
@@ -374,6 +377,8 @@ pub fn Schedule.start_next(edit self) -> Job? {
   prove @queue.entries()[position].key == id and @queue.entries()[position].value == file
   prove not @running.has(file)
   prove @can_start(Int(id))
+
+  // The queue is in order of acceptance, so `pick` passed over every earlier version that's in it.
   prove every entry in @queue.entries() { entry.key >= id or @running.has(entry.value) } by {
     @queue.is_ascending_when_valid()
   }
