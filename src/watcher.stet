@@ -117,11 +117,24 @@ fn run_to_outcome(job: Job, deadline: Duration) {
       and (Versions.record_call never called or last Versions.record_call returned :again)
   }
 
-  claim before Versions.record_call(file, _) { file == job.file }
+  // The Schedule hears each call's own answer, once, until it gives the outcome.
+  claim before Versions.record_call(file, answer) {
+    file == job.file
+      and parse.calls.size + publish.calls.size == Versions.record_call.calls.size + 1
+      and if Versions.record_call returned :publish(_) {
+        last publish returned answer
+      } else {
+        last parse returned answer
+      }
+  }
+
   claim last Versions.record_call returned :end(_)
 
   var cleared: Report? = none  // The report, once the Schedule has let its publishing begin.
   loop {
+    invariant parse.calls.size + publish.calls.size == Versions.record_call.calls.size
+    invariant (cleared is not none) == (Versions.record_call returned :publish(_))
+
     answer = match cleared {
       none => parse(job, deadline)
       some(report) => publish(job, report, deadline)
