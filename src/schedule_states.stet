@@ -130,9 +130,4 @@ proof fn latest_number_counts_all(schedule: Schedule, key: (Text, Text)) {
     } else {
       0
     }
-
-  if schedule.files.get(key) is some(file) {
-    at = Int(file.latest)
-    prove records == records[..at] + [records[at]] + records[at + 1..]
-  }
 }

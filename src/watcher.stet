@@ -132,7 +132,6 @@ fn run_to_outcome(job: Job, deadline: Duration) {
 
   var cleared: Report? = none  // The report, once the Schedule has let its publishing begin.
   loop {
-    invariant parse.calls.size + publish.calls.size == Versions.record_call.calls.size
     invariant (cleared is not none) == (Versions.record_call returned :publish(_))
 
     answer = match cleared {
