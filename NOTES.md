@@ -17,6 +17,7 @@
 5. A failed scan never withdraws a report.
 6. Every accepted version has exactly one line in the final list.
 7. After a stop, the program ends within one deadline, and still prints the list.
+8. A cancel reaches only the version that it was meant for, and an outcome once given never changes.
 
 ## Other rules
 - A version that's canceled twice keeps the first reason, so one that's withdrawn just before a stop

@@ -40,28 +40,61 @@ or a version went wrong, and with 2 for a mistake in the command line or the sce
   services, provide the port in `main` with something else. `signals` wraps whichever provides it.
 
 ## What's proved
+**Single decisions**
 - **P1:** A sighting is accepted exactly when it repeats the last one, isn't empty and wasn't
   accepted already. An accepted run is canceled exactly when its file changes or goes.
 - **P2:** The version picked is the first in the queue whose file isn't running. None is picked only
   if there's no such version or no free place.
 - **P3:** A version's next step is to publish exactly when it isn't canceled and its parse gave a
   grade on the scouting scale. It's to try again exactly when the call failed, tries remain and no
-  cancel applies. Once publishing has begun, the outcome is `published` if the call succeeds, and
+  cancel applies.
+- A canceled parse ends as `replaced`, `withdrawn` or `stopped`, whatever it answered. Any other
+  ends as `rejected` exactly when the report is bad or off the scale, and as `failed` exactly when
+  its last try failed. Once publishing has begun, the outcome is `published` if a call succeeds, and
   can otherwise only be `unpublished`.
-- The schedule never holds more running versions than there are workers, and never starts a version
-  of a file that it holds as running.
-- Recording a failed scan changes no sighting.
 
-These are about single decisions. That the tasks ask for them with the right facts, and act on the
-answers, is only tested.
+**A folder's watch**
+- A successful scan accepts and cancels just what P1 calls for, in name order. A failed one changes
+  no sighting. A folder counts as lost exactly when its last three scans failed.
+- The unsettled files are those of the last successful scan whose runs weren't accepted.
+
+**The schedule,** in whatever order scans, answers and a stop reach it
+- Each acceptance queues one version, with its file's next number. From then on that version is
+  queued, running or ended, and an outcome once given never changes.
+- A version that's replaced, withdrawn or stopped before publishing is never cleared to publish, and
+  can only end for the first of those reasons.
+- A cancel reaches the queued or parsing version of its own folder and name, and no other. Taken
+  with the watch, a scan cancels such a version exactly when it doesn't show it unchanged
+  (src/schedule_scans.stet).
+- A stop cancels every version that's queued or parsing, and leaves a publishing one no further try.
+  Otherwise a failed call is to be repeated until its phase has used exactly its tries.
+- When a worker asks, a version starts exactly if one can, and it's the earliest accepted that can.
+  No more run than there are workers, and never two of one file.
+- The schedule is idle exactly when every version has an outcome, and it reports each version once.
+
+**A worker**
+- It publishes only its own version, after the schedule has cleared it, with the report that was
+  cleared. It tells the schedule the answer to each call, and makes no call after the outcome.
+  Nothing else in the watcher publishes.
+
+**Where the proofs stop.** They say nothing of time or of waking tasks. So it's only tested that
+each scan and stop is passed on, that a lost folder's watch ends, that a free worker asks for work
+at once, that a canceled parse is given up at once, and that intervals and deadlines are kept.
+Reading the command line and the scenario, playing it, the list's text and the exit code are only
+tested too. Nor is it proved that the program ends, or never panics.
 
 ## What's tested
 - **P4 to P6** are checked against the recorded calls of generated scenarios, with simultaneous
-  events and in many task orders (src/promises.tests).
+  events and in many task orders (src/promises.tests). So is that no time passes while a version
+  could start or a canceled parse goes on, and that the outcomes match the publish calls.
 - The whole list and the running time are compared with a plain model of R1 to R12, on several
-  hundred generated scenarios (src/model.tests).
-- The options, the scenario's grammar, the exit codes and the spec's examples have plain tests.
+  hundred generated scenarios (src/model.tests). They have deadlines of up to five seconds, answers
+  just before, at and after the deadline, and sightings with no parse or publish line.
+- The options and their limits, the scenario's grammar, the exit codes and the spec's examples have
+  plain tests.
 - Scripts in test/ try the built program with real signals, 200,000 folders and 200,000 files.
 
-Checked at run time: the program can read only files that its command line names, and it panics
-rather than list a version that has no outcome.
+## What's checked at run time
+The program can read only files that its command line names. It panics rather than list a version
+that has no outcome, take in a scan's changes after a stop, or accept a version while the file's
+last one is still queued or parsing. The proofs about a stop and a cancel rely on those last two.
