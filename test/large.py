@@ -1,6 +1,6 @@
 #!/usr/bin/env python3
-"""Runs large scenarios through the built program. Each takes a second or two, and would take
-minutes if the work grew with the square of its size."""
+"""Runs large scenarios through the built program. Each takes some seconds, and would take
+minutes if the work grew with the square of its size, or if folders had to take turns."""
 import os
 import subprocess
 
@@ -18,7 +18,8 @@ def check(script, expected_lines, published):
     result = subprocess.run(
         [os.environ["PROGRAM"], *options, "s.txt"], capture_output=True, text=True, timeout=50
     )
-    total = f"total {len(expected_lines)} published {published}"
+    accepted = sum(not line.endswith(" unsettled") for line in expected_lines)
+    total = f"total {accepted} published {published}"
     assert (result.returncode, result.stderr) == (0, ""), (result.returncode, result.stderr)
     assert result.stdout.splitlines() == [*expected_lines, total], result.stdout[-200:]
 
@@ -28,6 +29,11 @@ def many_folders():
     for folder in NAMES:
         script += [scan(folder, ["r=1:1"])] * 2 + [f"parse {folder} r 1:1 0 ok Ito 45"]
     check(script, [f"{folder}/r 1 1:1 published Ito 45" for folder in NAMES], len(NAMES))
+
+
+def slow_folders_are_all_watched_at_once():
+    script = [f"scan {folder} 5000 ok r=1:1" for folder in NAMES]
+    check(script, [f"{folder}/r - 1:1 unsettled" for folder in NAMES], 0)
 
 
 def withdrawals_from_a_long_queue():
@@ -47,5 +53,6 @@ def many_versions_of_one_file():
 
 
 many_folders()
+slow_folders_are_all_watched_at_once()
 withdrawals_from_a_long_queue()
 many_versions_of_one_file()
