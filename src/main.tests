@@ -174,6 +174,13 @@ test "options are checked first, then that the scenario is there, then its conte
   })
 }
 
+test "an argument can't add a line to a message" with scenarios {
+  with_scenario([], () => {
+    expect run_command("'-a\nb'") == refused(`bad option: -a\x0ab`)
+    expect run_command("'a\nb'") == refused(`unreadable: a\x0ab`)
+  })
+}
+
 test "a list that can't be written is reported" with scenarios {
   with_scenario(["scan east 100 ok"], () => {
     process = start_command("s.txt")

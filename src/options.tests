@@ -28,6 +28,8 @@ test "a value out of range is refused, even if a later one would replace it" {
   expect refusal("--deadline 3600001 s") == "bad option: --deadline"
 }
 
+test "a dash alone is a scenario's name" { expect "{read_line("--tries 1 -").scenario}" == "-" }
+
 test "the leftmost mistake is the one reported" {
   expect refusal("--help") == "bad option: --help"
   expect refusal("-x s") == "bad option: -x"

@@ -38,6 +38,19 @@ test "lines go by folder and then by name, with a prefix first" {
   ]
 }
 
+test "folders and names go by their bytes, and not by letter or number" {
+  ascending: List<Str> = ["-", ".", "10", "9", "B", "Z", "_", "a", "b"]
+  var summary = Summary { watches: [], outcomes: [] }, expected = List<Text>()
+  for folder in ascending {
+    for name in ascending {
+      summary.outcomes.insert(0, (version(folder, name, 1), :replaced))
+      expected.push("{folder}/{name} 1 10:1 replaced")
+    }
+  }
+
+  expect summary.text() == "{expected.join("\n")}\ntotal 81 published 0\n"
+}
+
 test "a file's tenth version comes after its ninth" {
   var summary = Summary { watches: [], outcomes: [] }
   for number in 1..=100 {
