@@ -196,6 +196,7 @@ test "a signal stops the run, and more of them do nothing" with scenarios {
     "parse e a 1:1 0 ok Ito 45",
     "publish e a 1:1 9000 ok",
     "parse e b 1:1 0 silent",
+    each("", "stop 2500", "stop 3600000"),
   ]
   signal: SignalKind = each(:int, :term)
   with_scenario(lines, () => {
