@@ -72,16 +72,21 @@ or a version went wrong, and with 2 for a mistake in the command line or the sce
   No more run than there are workers, and never two of one file.
 - The schedule is idle exactly when every version has an outcome, and it reports each version once.
 
-**A worker**
-- It publishes only its own version, after the schedule has cleared it, with the report that was
-  cleared. It tells the schedule the answer to each call, and makes no call after the outcome.
-  Nothing else in the watcher publishes.
+**The tasks**
+- A folder's task tells its watch each scan's own answer, once, and gives the schedule just what the
+  watch found, before it scans again. Only a stop or the end of the watch leaves an answer out.
+- A request to stop, once it's heard, is passed on to the schedule.
+- A worker publishes only the version that the schedule started for it, after the schedule has
+  cleared it, with the report that was cleared. It tells the schedule the answer to each call, and
+  makes no call after the outcome. Nothing else in the watcher publishes.
 
 **Where the proofs stop.** They say nothing of time or of waking tasks. So it's only tested that
-each scan and stop is passed on, that a lost folder's watch ends, that a free worker asks for work
-at once, that a canceled parse is given up at once, and that intervals and deadlines are kept.
-Reading the command line and the scenario, playing it, the list's text and the exit code are only
-tested too. Nor is it proved that the program ends, or never panics.
+every folder is watched, with one watch that ends when it should, that a stop or a signal is heard,
+that a free worker asks for work at once and runs what it's given, that a canceled parse is given up
+at once, and that intervals and deadlines are kept.
+
+Reading the command line and the scenario, playing it, passing the options on, the list's text and
+the exit code are only tested too. Nor is it proved that the program ends, or never panics.
 
 ## What's tested
 - **P4 to P6** are checked against the recorded calls of generated scenarios, with simultaneous
@@ -92,7 +97,8 @@ tested too. Nor is it proved that the program ends, or never panics.
   just before, at and after the deadline, and sightings with no parse or publish line.
 - The options and their limits, the scenario's grammar, the exit codes and the spec's examples have
   plain tests.
-- Scripts in test/ try the built program with real signals, 200,000 folders and 200,000 files.
+- Scripts in test/ try the built program with real signals as it reads, watches and prints, with
+  200,000 folders at once and with 200,000 files.
 
 ## What's checked at run time
 The program can read only files that its command line names. It panics rather than list a version

@@ -63,12 +63,45 @@ fn watch_until_idle(folders: [Text], settings: Settings) -> List<Watch> {
 fn wait_until_idle() { _ = work_changed.wait_until(() => Versions.is_idle()) }
 
 fn stop_when_asked() {
+  // The Schedule is stopped exactly if the wait ends for any reason but the end of the run.
+  claim Versions.stop called or Outside.wait_for_stop returned :canceled
+  claim before Versions.stop {
+    Outside.wait_for_stop returned _ and not Outside.wait_for_stop returned :canceled
+  }
+
   if Outside.wait_for_stop() is :canceled { return }
   Versions.stop()
   announce_changes()
 }
 
 fn watch_folder(folder: Str, settings: Settings) -> Watch {
+  // The Watch hears each scan's own answer, once, and the Schedule then hears what the Watch found.
+  claim before Watch.record_listing(_, listing) {
+    has_new_answer() and last Outside.scan returned :listed(shown) and identical(shown, listing)
+  }
+
+  claim before Watch.record_failure(_) {
+    has_new_answer() and last Outside.scan returned :failed | :timed_out | :malformed
+  }
+
+  claim before submit(name, changes) {
+    name == folder
+      and last Watch.record_listing returned changes
+      and submit.calls.size + 1 == Watch.record_listing.calls.size
+  }
+
+  claim never uses Versions.apply except [submit]
+
+  // All of that comes before the next scan. Only a stop or a closed folder leaves an answer out.
+  claim before Outside.scan(scanned) {
+    scanned == folder and not has_new_answer() and has_submitted_all()
+  }
+
+  claim has_submitted_all()
+  claim not has_new_answer()
+    or last Versions.is_stopped returned true
+    or last Outside.scan returned :closed | :canceled
+
   var watch = Watch(folder)
   loop {
     answer = tasks.limit_waits(settings.deadline, () => Outside.scan(folder))
@@ -85,7 +118,16 @@ fn watch_folder(folder: Str, settings: Settings) -> Watch {
   }
 }
 
+spec fn has_new_answer() -> Bool {
+  Outside.scan.calls.size != Watch.record_listing.calls.size + Watch.record_failure.calls.size
+}
+
+spec fn has_submitted_all() -> Bool { submit.calls.size == Watch.record_listing.calls.size }
+
 fn submit(folder: Str, changes: [Change]) {
+  claim before Versions.apply(name, applied) { name == folder and applied == changes }
+  claim Versions.apply.calls.size == if changes.is_empty() { 0 } else { 1 }
+
   if changes.is_empty() { return }
   Versions.apply(folder, changes)
   announce_changes()
@@ -98,6 +140,9 @@ fn announce_changes() {
 
 // Runs one version after another, until it's canceled.
 fn work(deadline: Duration) {
+  // It runs the very version that the Schedule started.
+  claim before run_to_outcome(job, _) { last Versions.start_next returned some(job) }
+
   while work_changed.wait_for_item(() => Versions.start_next()) is :ok(job) {
     run_to_outcome(job, deadline)
     work_changed.wake_all()
