@@ -63,9 +63,10 @@ or a version went wrong, and with 2 for a mistake in the command line or the sce
   queued, running or ended, and an outcome once given never changes.
 - A version that's replaced, withdrawn or stopped before publishing is never cleared to publish, and
   can only end for the first of those reasons.
-- A cancel reaches the queued or parsing version of its own folder and name, and no other. Taken
-  with the watch, a scan cancels such a version exactly when it doesn't show it unchanged
-  (src/schedule_scans.stet).
+- A cancel reaches the queued or parsing version of its own folder and name, and no other.
+- Taken with the watch, a scan cancels such a version exactly when it doesn't show it unchanged, and
+  never accepts another of its file meanwhile. That's proved of src/schedule_scans.stet, which joins
+  a watch to a schedule as a folder's task does, but isn't the code that runs.
 - A stop cancels every version that's queued or parsing, and leaves a publishing one no further try.
   Otherwise a failed call is to be repeated until its phase has used exactly its tries.
 - When a worker asks, a version starts exactly if one can, and it's the earliest accepted that can.

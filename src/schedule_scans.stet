@@ -59,3 +59,11 @@ pub fn events_keep_agreement(edit schedule: Schedule, edit watch: Watch, event: 
     :stop => schedule.stop()
   }
 }
+
+// So no scan asks for what `accept` panics at: a new version of a file that still has a live one.
+pub proof fn live_file_is_not_accepted(schedule: Schedule, watch: Watch, listing: Listing) {
+  require schedule.agrees_with(watch)
+  claim every at, record in schedule.records {
+    not (schedule.is_live(at, watch.folder) and watch.verdict(record.version.name, listing).accepts)
+  }
+}
