@@ -102,6 +102,7 @@ the exit code are only tested too. Nor is it proved that the program ends, or ne
   200,000 folders at once and with 200,000 files.
 
 ## What's checked at run time
-The program can read only files that its command line names. It panics rather than list a version
-that has no outcome, take in a scan's changes after a stop, or accept a version while the file's
-last one is still queued or parsing. The proofs about a stop and a cancel rely on those last two.
+The program can read only the files and folders that its command line names. It panics rather than
+list a version that has no outcome, take in a scan's changes after a stop, or accept a version while
+the file's last one is still queued or parsing. The proofs about a stop and a cancel rely on those
+last two.
