@@ -1,3 +1,4 @@
+import big
 import sim
 import ./reports { Sighting }
 
@@ -16,7 +17,8 @@ const ruiz = Report { player: "Ruiz", grade: 55 }
 with Replies = Unused { scenario: scenario.read(lines) }, Outside = Player {}
 
 fn version(stamp: reports.Stamp) -> Version {
-  Version { folder: "east", name: "r", number: 1, sighting: Sighting { size: 10, stamp } }
+  number = big.Nat.from_u64(1)
+  Version { folder: "east", name: "r", number, sighting: Sighting { size: 10, stamp } }
 }
 
 test "scans are answered in order after their delays, and then the folder is closed" {

@@ -1,6 +1,7 @@
 // Tests P4 to P6, and that nothing is left waiting, by recording the watcher's calls and judging
 // them from outside. Unlike the model, this holds whichever way simultaneous events are taken, so
 // its scenarios are full of them.
+import big { Nat }
 import sim
 import ./outside { Outside }
 import ./player { Player, Replies, Unused }
@@ -88,7 +89,8 @@ fn versions_after(events: [Event]) -> (List<Version>, List<Version>) {
       earlier = accepted.filter(version => version.folder == folder and version.name == name)
       if earlier.any(version => current.has(version)) or sighting.size == 0 { continue }
       if shown.get(folder) is some(before) and before.get(name) == sighting {
-        version = Version { folder, name, number: earlier.size + 1, sighting }
+        number = Nat.from_u64(u64(earlier.size + 1))
+        version = Version { folder, name, number, sighting }
         accepted.push(version)
         current.push(version)
       }

@@ -1,4 +1,5 @@
 // The plain values that every other module speaks of.
+import big { Nat }
 
 pub type FileSize = Int where 0 <= it <= 1_000_000_000_000
 pub type Stamp = Int where 0 <= it <= 1_000_000_000_000
@@ -13,8 +14,9 @@ pub Sighting is Shown {
 // What a successful scan shows of a folder, by file name.
 pub type Listing = Map<Text, Sighting>
 
-// A settled state of one file. Its versions are numbered from 1.
-pub data Version { folder: Text, name: Text, number: Int, sighting: Sighting }
+// A settled state of one file. Its versions are numbered from 1, with no limit, since a ledger may
+// hold any number and the next has to follow it.
+pub data Version { folder: Text, name: Text, number: Nat, sighting: Sighting }
 
 // Why a scan cancels a version.
 pub type CancelReason = replaced | withdrawn

@@ -2,6 +2,7 @@
 // R11). No method waits, so each is one indivisible step for the tasks that share a Schedule.
 part schedule_states, schedule_scans
 
+import big { Nat }
 import ./picking { FileId, Queue, VersionId, Workers }
 import ./reports { CancelReason, Listing, Outcome, Sighting, Version }
 import ./sightings { Run }
@@ -55,7 +56,7 @@ pub type Schedule {
 
   // A file's versions are numbered 1, 2, 3 and so on (R2).
   claim every at, record in @records {
-    record.version.number == 1 + count_of_file(@records[..at], key_of(record.version))
+    record.version.number.value() == 1 + count_of_file(@records[..at], key_of(record.version))
   }
 
   // Only a file's newest version can be queued or parsing, so a cancel has just one to reach.
@@ -133,17 +134,20 @@ fn Schedule.accept(edit self, folder: Str, name: Str, sighting: Sighting) {
 
   id = VersionId(@records.size)
   key: (Text, Text) = (folder, name)
-  var file = File { id: FileId(@files.size), latest: id }, number = 1
+  var file = File { id: FileId(@files.size), latest: id }, number = Nat.from_u64(1)
   if @files.get(key) is some(known) {
     if @can_cancel(known) {
       panic("a run is canceled before the file's next one is accepted")
     }
 
     file.id = known.id
-    number = @records[Int(known.latest)].version.number + 1
+    number = @records[Int(known.latest)].version.number.add(Nat.from_u64(1))
   }
 
-  prove number == 1 + count_of_file(@records, key) by { latest_number_counts_all(self, key) }
+  prove number.value() == 1 + count_of_file(@records, key) by {
+    latest_number_counts_all(self, key)
+  }
+
   @files[key] = file
   @records.push(Record { version: Version { folder, name, number, sighting }, file: file.id })
   prove every at in 0..=Int(id) { @records[..at] == (old @records)[..at] }

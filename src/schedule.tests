@@ -42,7 +42,7 @@ test "a file's next version waits for the one that's publishing, and others pass
   _ = schedule.start("b")
   expect schedule.start_next() is none
   expect schedule.record_call(a, :ok(ruiz)) == :end(:published(ruiz))
-  expect schedule.start_next()?.version.number == 2
+  expect schedule.start_next()?.version.number == Nat.from_u64(2)
 }
 
 test "files of the same name in two folders are separate" {
@@ -50,7 +50,7 @@ test "files of the same name in two folders are separate" {
   schedule.apply("west", [:accept("a", seen)])
   _ = schedule.start("a")
   expect schedule.start_next()?.version
-    == Version { folder: "west", name: "a", number: 1, sighting: seen }
+    == Version { folder: "west", name: "a", number: Nat.from_u64(1), sighting: seen }
 }
 
 test "parsing and publishing each have their own tries" {

@@ -126,7 +126,7 @@ proof fn latest_number_counts_all(schedule: Schedule, key: (Text, Text)) {
   spec records = schedule.records
   claim count_of_file(records, key)
     == if schedule.files.get(key) is some(file) {
-      records[Int(file.latest)].version.number
+      records[Int(file.latest)].version.number.value()
     } else {
       0
     }

@@ -1,10 +1,11 @@
+import big { Nat }
 import ./reports { Report, Sighting }
 
 const seen = Sighting { size: 10, stamp: 1 }
 const published = Outcome.published(Report { player: "Ruiz", grade: 55 })
 
 fn version(folder: Str, name: Str, number: Int) -> Version {
-  Version { folder, name, number, sighting: seen }
+  Version { folder, name, number: Nat.from_u64(u64(number)), sighting: seen }
 }
 
 fn lost_watch(folder: Str, unsettled_name: Str) -> Watch {
