@@ -1,7 +1,8 @@
 // Reads a scenario file into the replies that the outside will give.
+import ./grammar
 import ./numbers { Millis }
 import ./outside { Outside }
-import ./reports { FileSize, Grade, Listing, Report, Sighting, Stamp }
+import ./reports { Listing, Sighting }
 
 pub type Reply<T> = after(Duration, T) | silent
 
@@ -24,9 +25,6 @@ type Line =
   | publish(Subject, Reply<Outside.publish>)
   | stop(Duration)
   | ignored
-
-const name_bytes = ascii_set_where(c => c is 'a'..='z' | 'A'..='Z' | '0'..='9' | '.' | '_' | '-')
-const max_name_size = 64
 
 pub fn read(contents: [u8]) -> Scenario {
   var scenario = Scenario {}, line_number = 0
@@ -58,7 +56,7 @@ fn parse_line(bytes: [u8]) -> Line? {
   fields = text.split(' ').list()
   match fields {
     ["scan", folder, ms, ..] =>
-      :scan(try parse_name(folder), try scan_reply(try parse_delay(ms), fields[3..]))
+      :scan(try grammar.parse_name(folder), try scan_reply(try parse_delay(ms), fields[3..]))
     ["parse", folder, name, sighting, ms, ..] => :parse(
       try parse_subject(folder, name, sighting),
       try parse_reply(try parse_delay(ms), fields[5..]),
@@ -83,7 +81,7 @@ fn scan_reply(delay: Duration, ending: [Str]) -> Reply<Outside.scan>? {
 
 fn parse_reply(delay: Duration, ending: [Str]) -> Reply<Outside.parse>? {
   match ending {
-    ["ok", player, grade] => :after(delay, :parsed(try parse_report(player, grade)))
+    ["ok", player, grade] => :after(delay, :parsed(try grammar.parse_report(player, grade)))
     ["bad"] => :after(delay, :bad)
     ["fail"] => :after(delay, :failed)
     ["silent"] => :silent
@@ -105,7 +103,7 @@ fn parse_listing(fields: [Str]) -> Listing? {
   for field in fields {
     (name, sighting) = field.cut('=')
     if listing.has(name) { return none }
-    listing[try parse_name(name)] = try parse_sighting(try sighting)
+    listing[try grammar.parse_name(name)] = try grammar.parse_sighting(try sighting)
   }
 
   listing
@@ -113,29 +111,9 @@ fn parse_listing(fields: [Str]) -> Listing? {
 
 fn parse_subject(folder: Str, name: Str, sighting: Str) -> Subject? {
   Subject {
-    folder: try parse_name(folder),
-    name: try parse_name(name),
-    sighting: try parse_sighting(sighting),
-  }
-}
-
-fn parse_report(player: Str, grade: Str) -> Report? {
-  Report { player: try parse_name(player), grade: try Grade.of(try numbers.parse(grade)) }
-}
-
-fn parse_sighting(text: Str) -> Sighting? {
-  (size, stamp) = text.cut(':')
-  Sighting {
-    size: try FileSize.of(try numbers.parse(size)),
-    stamp: try Stamp.of(try numbers.parse(try stamp)),
-  }
-}
-
-fn parse_name(text: Str) -> Text? {
-  if 1 <= text.size <= max_name_size and text.bytes.all(b => name_bytes.has(b)) {
-    text
-  } else {
-    none
+    folder: try grammar.parse_name(folder),
+    name: try grammar.parse_name(name),
+    sighting: try grammar.parse_sighting(sighting),
   }
 }
 

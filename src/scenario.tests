@@ -17,8 +17,10 @@ test "each kind of line is read, in the order written" {
   scenario = read(every_kind)
   expect scenario.scans["east"]
     == Deque.of([:after(5ms, :listed(Map.of_pairs([("r", sighting)]))), :silent])
-  expect scenario.parses[subject]
-    == Deque.of([:after(6ms, :parsed(Report { player: "Ruiz", grade: 55 })), :after(0ms, :bad)])
+  expect scenario.parses[subject] == Deque.of([
+    :after(6ms, :parsed(reports.Report { player: "Ruiz", grade: 55 })),
+    :after(0ms, :bad),
+  ])
   expect scenario.publishes[subject] == Deque.of([:after(7ms, :failed)])
   expect scenario.stop_after == 900ms
 }

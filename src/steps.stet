@@ -17,6 +17,8 @@ const scouting_scale = [20, 25, 30, 35, 40, 45, 50, 55, 60, 65, 70, 75, 80]
 
 pub spec fn is_valid_grade(grade: Int) -> Bool { 20 <= grade <= 80 and grade % 5 == 0 }
 
+pub fn is_on_scale(grade: Int) -> Bool { scouting_scale.has(grade) }
+
 // `calls` counts this phase's calls, including the one that gave `answer`.
 pub fn next_step(phase: Phase, answer: CallResult, calls: Int, tries: Tries, mark: Mark) -> Step {
   claim (result is :publish(_))
@@ -67,7 +69,7 @@ pub proof fn publishing_ignores_scans(answer: CallResult, calls: Int, tries: Tri
 fn after_parse(answer: CallResult, can_retry: Bool, mark: Mark) -> Step {
   if mark.outcome() is some(outcome) { return :end(outcome) }
   match answer {
-    :ok(report) if scouting_scale.has(report.grade) => :publish(report)
+    :ok(report) if is_on_scale(report.grade) => :publish(report)
     :ok(_) | :bad => :end(:rejected)
     :failure => if can_retry { :again } else { :end(:failed) }
   }

@@ -1,4 +1,5 @@
 // The final list, which says what became of each folder and version.
+import ./entries
 import ./reports { Outcome, Version }
 import ./watches { Watch }
 
@@ -6,22 +7,23 @@ import ./watches { Watch }
 pub data Summary { watches: List<Watch>, outcomes: List<(Version, Outcome)> }
 
 // A folder's own line has an empty name, which sorts before its files.
-type Line { folder: Text, name: Text, rest: Text }
+type Line { folder: Text, name: Text, text: Text }
 
 pub fn Summary.text(self) -> Text {
   var lines = @outcomes.map(((version, outcome)) => Line {
     folder: version.folder,
     name: version.name,
-    rest: "{version.number} {version.sighting} {describe(outcome)}",
+    text: entries.line(version, outcome),
   })
 
   for watch in @watches {
+    folder = watch.folder
     if watch.is_lost() {
-      lines.push(Line { folder: watch.folder, name: "", rest: "lost" })
+      lines.push(Line { folder, name: "", text: "{folder}/ lost\n" })
     }
 
     for name, sighting in watch.unsettled() {
-      lines.push(Line { folder: watch.folder, name, rest: "- {sighting} unsettled" })
+      lines.push(Line { folder, name, text: "{folder}/{name} - {sighting} unsettled\n" })
     }
   }
 
@@ -29,7 +31,7 @@ pub fn Summary.text(self) -> Text {
   lines.sort_by(line => (line.folder[..], line.name[..]))
 
   var text = ""
-  for line in lines { text.add("{line.folder}/{line.name} {line.rest}\n") }
+  for line in lines { text.add(line.text) }
   published = @outcomes.count(((_, outcome)) => outcome is :published(_))
   text.add("total {@outcomes.size} published {published}\n")
   text
@@ -43,16 +45,4 @@ pub fn Summary.is_incomplete(self) -> Bool {
 table needs_attention(outcome: Outcome) -> Bool {
   :published(_) or :replaced or :withdrawn         => false
   :rejected or :failed or :unpublished or :stopped => true
-}
-
-fn describe(outcome: Outcome) -> Text {
-  match outcome {
-    :published(report) => "published {report.player} {report.grade}"
-    :replaced => "replaced"
-    :withdrawn => "withdrawn"
-    :rejected => "rejected"
-    :failed => "failed"
-    :unpublished => "unpublished"
-    :stopped => "stopped"
-  }
 }
