@@ -1,0 +1,60 @@
+// What a ledger says of earlier runs (R15 to R17).
+import big { Nat }
+import ./entries { Entry }
+import ./reports { Listing }
+
+// Each file's highest-numbered line, by folder and then by name.
+pub type History { folders: Map<Text, Map<Text, Entry>> }
+
+pub data Malformed { line_number: Int }
+
+pub fn History.new() -> History { History { folders: Map() } }
+
+// All of a ledger but a last line that has no LF.
+pub fn complete_lines(contents: [u8]) -> [u8] {
+  if contents.find_last('\n') is some(at) { contents[..at + 1] } else { contents[..0] }
+}
+
+pub fn read(contents: [u8]) -> History {
+  var history = History(), used = Set<(Text, Text, Nat)>(), line_number = 0, rest = contents
+  while rest.cut('\n') is (line, some(after)) {
+    line_number += 1
+    entry = entries.parse(line) else fail Malformed { line_number }
+    version = entry.version
+    if not used.add((version.folder, version.name, version.number)) {
+      fail Malformed { line_number }
+    }
+
+    history.add(entry)
+    rest = after
+  }
+
+  history
+}
+
+fn History.add(edit self, take entry: Entry) {
+  version = entry.version
+  if version.number.compare(@highest_number(version.folder, version.name)) > 0 {
+    @folders.get_or_insert(version.folder, Map())[version.name] = entry
+  }
+}
+
+pub fn History.highest(self, folder: Str, name: Str) -> read Entry? {
+  (try @folders.get(folder)).get(name)
+}
+
+// This is 0 for a file that has no line.
+pub fn History.highest_number(self, folder: Str, name: Str) -> Nat {
+  if @highest(folder, name) is some(entry) { entry.version.number } else { Nat.zero() }
+}
+
+// The folder's remembered files, as they were when they were ingested.
+pub fn History.remembered(self, folder: Str) -> Listing {
+  var listing = Listing()
+  files = @folders.get(folder) else return listing
+  for name, entry in files {
+    if entry.outcome is :published(_) | :rejected { listing[name] = entry.version.sighting }
+  }
+
+  listing
+}
