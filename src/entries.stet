@@ -9,7 +9,16 @@ pub data Entry { version: Version, outcome: Outcome }
 
 // The line ends with its LF.
 pub fn line(version: Version, outcome: Outcome) -> Text {
-  "{version.folder}/{version.name} {version.number} {version.sighting} {describe(outcome)}\n"
+  "{heading(version)} {describe(outcome)}\n"
+}
+
+// The list's line for a remembered file (R18).
+pub fn earlier_line(version: Version, outcome: Outcome) -> Text {
+  "{heading(version)} earlier {describe(outcome)}\n"
+}
+
+fn heading(version: Version) -> Text {
+  "{version.folder}/{version.name} {version.number} {version.sighting}"
 }
 
 fn describe(outcome: Outcome) -> Text {

@@ -48,6 +48,10 @@ pub fn History.highest_number(self, folder: Str, name: Str) -> Nat {
   if @highest(folder, name) is some(entry) { entry.version.number } else { Nat.zero() }
 }
 
+pub spec fn History.highest_value(self, folder: Str, name: Str) -> Int {
+  if @highest(folder, name) is some(entry) { entry.version.number.value() } else { 0 }
+}
+
 // The folder's remembered files, as they were when they were ingested.
 pub fn History.remembered(self, folder: Str) -> Listing {
   var listing = Listing()

@@ -4,6 +4,7 @@
 import io
 import sockets { SignalQueue }
 import system
+import ./history { History }
 import ./options
 import ./outside { Outside }
 import ./player { Player, Replies, Unused }
@@ -25,7 +26,9 @@ fn play(contents: [u8], settings: Settings, received: SignalQueue) -> u8 {
   played = scenario.read(contents) catch e { return report(2, "malformed line {e.line_number}") }
   folders = played.scans.keys()
   summary = with Replies = Unused { scenario: played }, Outside = Player {} {
-    with Outside = StopOnSignal { signals: received } { watcher.run(folders, settings) }
+    with Outside = StopOnSignal { signals: received } {
+      watcher.run(folders, settings, Frozen.of(History()))
+    }
   }
 
   io.write_stdout(summary.text()) catch e { return report(3, "output lost: {e}") }

@@ -3,6 +3,7 @@
 // its scenarios are full of them.
 import big { Nat }
 import sim
+import ./history { History }
 import ./outside { Outside }
 import ./player { Player, Replies, Unused }
 import ./reports { Listing, Report, Sighting, Version }
@@ -67,7 +68,7 @@ Recorder is Outside {
 fn record(sample: Sample) -> (Summary, List<Event>) {
   with Replies = Unused { scenario: sample.scenario }, Outside = Player {}, Events = EventList {} {
     summary = with Outside = Recorder {} {
-      watcher.run(sample.scenario.scans.keys(), sample.settings)
+      watcher.run(sample.scenario.scans.keys(), sample.settings, Frozen.of(History()))
     }
 
     (summary, Events.all())

@@ -3,6 +3,7 @@
 part schedule_states, schedule_scans
 
 import big { Nat }
+import ./history { History }
 import ./picking { FileId, Queue, VersionId, Workers }
 import ./reports { CancelReason, Listing, Outcome, Sighting, Version }
 import ./sightings { Run }
@@ -19,6 +20,7 @@ type Progress { id: VersionId, phase: Phase = :parse, calls: Int = 0, mark: Mark
 pub type Schedule {
   workers: Workers,
   tries: Tries,
+  history: Frozen<History>,
   records: List<Record> = [],              // by VersionId
   files: Map<(Text, Text), File> = Map(),  // by folder and name
   queue: Queue,
@@ -54,9 +56,12 @@ pub type Schedule {
     every other_key, other in @files { key == other_key or file.id != other.id }
   }
 
-  // A file's versions are numbered 1, 2, 3 and so on (R2).
+  // A file's versions are numbered one by one, from just above its highest in the ledger (R16).
   claim every at, record in @records {
-    record.version.number.value() == 1 + count_of_file(@records[..at], key_of(record.version))
+    record.version.number.value()
+      == @history.highest_value(record.version.folder, record.version.name)
+        + 1
+        + count_of_file(@records[..at], key_of(record.version))
   }
 
   // Only a file's newest version can be queued or parsing, so a cancel has just one to reach.
@@ -84,11 +89,11 @@ pub type Schedule {
     }
   }
 
-pub fn Schedule.new(workers: Workers, tries: Tries) -> Schedule {
+pub fn Schedule.new(workers: Workers, tries: Tries, take history: Frozen<History>) -> Schedule {
   claim result.workers == workers and result.tries == tries
   claim result.records.is_empty() and not result.was_stopped
 
-  Schedule { workers, tries, queue: Queue.new() }
+  Schedule { workers, tries, history, queue: Queue.new() }
 }
 
 // Applies all that one scan found, so that no version starts halfway through it.
@@ -134,17 +139,20 @@ fn Schedule.accept(edit self, folder: Str, name: Str, sighting: Sighting) {
 
   id = VersionId(@records.size)
   key: (Text, Text) = (folder, name)
-  var file = File { id: FileId(@files.size), latest: id }, number = Nat.from_u64(1)
+  var file = File { id: FileId(@files.size), latest: id }
+  var highest = @history.highest_number(folder, name)
   if @files.get(key) is some(known) {
     if @can_cancel(known) {
       panic("a run is canceled before the file's next one is accepted")
     }
 
     file.id = known.id
-    number = @records[Int(known.latest)].version.number.add(Nat.from_u64(1))
+    highest = @records[Int(known.latest)].version.number
   }
 
-  prove number.value() == 1 + count_of_file(@records, key) by {
+  number = highest.add(Nat.from_u64(1))
+  prove number.value()
+      == @history.highest_value(folder, name) + 1 + count_of_file(@records, key) by {
     latest_number_counts_all(self, key)
   }
 
@@ -170,7 +178,12 @@ fn Schedule.cancel(edit self, folder: Str, name: Str, reason: CancelReason) {
   }
 
   key: (Text, Text) = (folder, name)
-  file = @files.get(key) else panic("only an accepted run is canceled")
+  file = @files.get(key) else {
+    // A remembered run was accepted before this schedule began, so it has no version to cancel.
+    if @history.highest(folder, name) is none { panic("only an accepted run is canceled") }
+    return
+  }
+
   mark: Mark = match reason {
     :replaced => :replaced
     :withdrawn => :withdrawn

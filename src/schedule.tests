@@ -4,7 +4,7 @@ const seen = Sighting { size: 10, stamp: 1 }
 const ruiz = Report { player: "Ruiz", grade: 55 }
 
 fn schedule_with(names: [Str], workers: Workers) -> Schedule {
-  var schedule = Schedule(workers, 2)
+  var schedule = Schedule(workers, 2, Frozen.of(History()))
   schedule.apply("east", names.map(name => Change.accept(name, seen)))
   schedule
 }
@@ -85,4 +85,18 @@ test "a cancel reaches neither a namesake in another folder nor the file's publi
   expect schedule.record_call(east, :ok(ruiz)) == :end(:published(ruiz))
   expect schedule.record_call(west, :bad) == :end(:rejected)
   expect schedule.outcomes().map(pair => pair.1) == [:published(ruiz), :rejected, :withdrawn]
+}
+
+test "a file's numbers go on from the ledger's, and its remembered run has nothing to cancel" {
+  ledger = history.read("east/a 9223372036854775807 5:5 rejected\nwest/b 7 5:5 failed\n")
+  var schedule = Schedule(1, 2, Frozen.of(ledger))
+  for _ in 0..2 {
+    schedule.apply("east", [:cancel("a", :replaced)])
+    schedule.apply("east", [:accept("a", seen)])
+  }
+
+  schedule.apply("east", [:accept("b", seen)])
+  schedule.stop()
+  expect schedule.outcomes().map(pair => "{pair.0.number}")
+    == ["9223372036854775808", "9223372036854775809", "1"]
 }

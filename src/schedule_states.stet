@@ -127,6 +127,7 @@ proof fn latest_number_counts_all(schedule: Schedule, key: (Text, Text)) {
   claim count_of_file(records, key)
     == if schedule.files.get(key) is some(file) {
       records[Int(file.latest)].version.number.value()
+        - schedule.history.highest_value(key.0, key.1)
     } else {
       0
     }

@@ -1,16 +1,26 @@
 // The final list, which says what became of each folder and version.
-import ./entries
+import ./entries { Entry }
 import ./reports { Outcome, Version }
 import ./watches { Watch }
 
 // The outcomes are in the order that their versions were accepted.
-pub data Summary { watches: List<Watch>, outcomes: List<(Version, Outcome)> }
+pub data Summary {
+  watches: List<Watch>,
+  outcomes: List<(Version, Outcome)>,
+  earlier: List<Entry> = [],  // the ledger's lines for the files that were found unchanged
+}
 
 // A folder's own line has an empty name, which sorts before its files.
 type Line { folder: Text, name: Text, text: Text }
 
 pub fn Summary.text(self) -> Text {
-  var lines = @outcomes.map(((version, outcome)) => Line {
+  var lines = @earlier.map(entry => Line {
+    folder: entry.version.folder,
+    name: entry.version.name,
+    text: entries.earlier_line(entry.version, entry.outcome),
+  })
+
+  lines += @outcomes.map(((version, outcome)) => Line {
     folder: version.folder,
     name: version.name,
     text: entries.line(version, outcome),
@@ -27,7 +37,8 @@ pub fn Summary.text(self) -> Text {
     }
   }
 
-  // The sort is stable, so a file's versions stay in order, ahead of its unsettled line.
+  // The sort is stable, so a file's versions stay in order, between its earlier and unsettled
+  // lines.
   lines.sort_by(line => (line.folder[..], line.name[..]))
 
   var text = ""

@@ -1,9 +1,11 @@
 // Runs a task for each folder and for each worker. They make the calls and do the waiting, and
 // leave each decision to the folder's Watch or to the Schedule that they share.
 import tasks
+import ./entries { Entry }
+import ./history { History }
 import ./outside { Outside }
 import ./picking { Workers }
-import ./reports { Report }
+import ./reports { Listing, Report }
 import ./schedule { Job, Schedule }
 import ./steps { CallResult, Tries }
 import ./summary { Summary }
@@ -34,28 +36,34 @@ const work_changed = tasks.Notify.new()
 const marks_changed = tasks.Notify.new()
 
 // Returns once every watch has ended and every version has an outcome (R12).
-pub fn run(folders: [Text], settings: Settings) -> Summary {
+pub fn run(folders: [Text], settings: Settings, history: Frozen<History>) -> Summary {
   claim never uses Outside.publish except [run_to_outcome]
 
-  with Versions = Schedule(settings.workers, settings.tries) {
+  with Versions = Schedule(settings.workers, settings.tries, history) {
     watches = tasks.cancel_when(
-      () => watch_all(folders, settings),
+      () => watch_all(folders, settings, history),
       () => tasks.each_index(settings.workers, _ => work(settings.deadline)),
     )
-    Summary { watches, outcomes: Versions.outcomes() }
+    earlier = watches.flat_map(watch => earlier_entries(watch, history))
+    Summary { watches, outcomes: Versions.outcomes(), earlier }
   }
 }
 
+fn earlier_entries(watch: Watch, history: History) -> List<Entry> {
+  names = watch.found_unchanged else return []
+  names.map(name => history.highest(watch.folder, name) else panic("a remembered file has a line"))
+}
+
 // A stop cancels the watches. It doesn't cancel the workers, so that a publish call can finish.
-fn watch_all(folders: [Text], settings: Settings) -> List<Watch> {
-  watches = tasks.cancel_when(() => watch_until_idle(folders, settings), stop_when_asked)
+fn watch_all(folders: [Text], settings: Settings, history: History) -> List<Watch> {
+  watches = tasks.cancel_when(() => watch_until_idle(folders, settings, history), stop_when_asked)
   wait_until_idle()
   watches
 }
 
 // A stop may still come after the last watch has ended, for as long as any version is running.
-fn watch_until_idle(folders: [Text], settings: Settings) -> List<Watch> {
-  watches = tasks.map(folders, folder => watch_folder(folder, settings))
+fn watch_until_idle(folders: [Text], settings: Settings, history: History) -> List<Watch> {
+  watches = tasks.map(folders, folder => watch_folder(folder, history.remembered(folder), settings))
   wait_until_idle()
   watches
 }
@@ -74,7 +82,7 @@ fn stop_when_asked() {
   announce_changes()
 }
 
-fn watch_folder(folder: Str, settings: Settings) -> Watch {
+fn watch_folder(folder: Str, remembered: Listing, settings: Settings) -> Watch {
   // The Watch hears each scan's own answer, once, and the Schedule then hears what the Watch found.
   claim before Watch.record_listing(_, listing) {
     has_new_answer() and last Outside.scan returned :listed(shown) and identical(shown, listing)
@@ -102,7 +110,7 @@ fn watch_folder(folder: Str, settings: Settings) -> Watch {
     or last Versions.is_stopped returned true
     or last Outside.scan returned :closed | :canceled
 
-  var watch = Watch(folder)
+  var watch = Watch(folder, remembered)
   loop {
     answer = tasks.limit_waits(settings.deadline, () => Outside.scan(folder))
 

@@ -5,17 +5,17 @@ import ./player { Player, Replies, Unused }
 import ./samples
 import ./scenario { Scenario }
 
-// Returns the final list, with a last line that says how long the run took.
-fn play(script: [Str], settings: Settings = Settings {}) -> List<Text> {
-  play_scenario(scenario.read(script.join("\n")), settings)
+// Returns the final list, with a last line that says how long the run took. `lines` is the ledger.
+fn play(script: [Str], settings: Settings = Settings {}, lines: Str = "") -> List<Text> {
+  play_scenario(scenario.read(script.join("\n")), settings, lines)
 }
 
-fn play_scenario(played: Scenario, settings: Settings) -> List<Text> {
+fn play_scenario(played: Scenario, settings: Settings, lines: Str = "") -> List<Text> {
   sim.set_max_delay(0ms)
   folders = played.scans.keys()
   start = Clock.monotonic()
   with Replies = Unused { scenario: played }, Outside = Player {} {
-    text = run(folders, settings).text()
+    text = run(folders, settings, Frozen.of(history.read(lines))).text()
     text.lines().map(line => Text(line)) + ["took {(Clock.monotonic() - start).ms()}"]
   }
 }
@@ -163,11 +163,40 @@ test "the longest interval and deadline, and the most tries, are used in full" {
     == ["a/r 1 1:1 unpublished", "total 1 published 0", "took {(22h - 2ms).ms()}"]
 }
 
+test "a remembered file is listed, and not ingested, while it's unchanged" {
+  scans = List.filled(each(1, 2, 5), Text("scan a 0 ok r=1:1"))
+  expect play(scans.map(scan => scan[..]), Settings { interval: 0ms }, "a/r 4 1:1 rejected\n")
+    == ["a/r 4 1:1 earlier rejected", "total 0 published 0", "took 0"]
+}
+
+test "only the first successful scan decides whether a remembered file is listed" {
+  expect play(
+    [
+      "scan a 0 fail",
+      "scan a 0 ok r=1:1 s=2:2",
+      "scan a 0 ok r=2:2 s=1:1 t=1:1",
+      "scan a 0 ok r=2:2 s=1:1 t=1:1",
+      "scan a 0 ok r=3:3 s=1:1 t=1:1",
+      "scan b 0 fail",
+    ],
+    lines: "a/r 9 1:1 rejected\na/s 1 1:1 rejected\na/t 2 1:1 rejected\nb/r 1 1:1 rejected\n",
+  )
+    == [
+      "a/r 9 1:1 earlier rejected",
+      "a/r 10 2:2 failed",
+      "a/r - 3:3 unsettled",
+      "a/s 2 1:1 failed",
+      "a/t 3 1:1 failed",
+      "total 3 published 0",
+      "took 1500",
+    ]
+}
+
 // A scenario can't break a call, but a real folder could.
 test "a scan that breaks counts as a failure" {
   for _ in 0..3 { Outside.scan.answer_next(:malformed) }
   with Replies = Unused { scenario: scenario.read("scan a 0 ok") }, Outside = Player {} {
-    expect run(["a"], Settings {}).text() == "a/ lost\ntotal 0 published 0\n"
+    expect run(["a"], Settings {}, Frozen.of(History())).text() == "a/ lost\ntotal 0 published 0\n"
   }
 }
 

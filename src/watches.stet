@@ -1,4 +1,4 @@
-// What one folder's watch remembers between scans (R2 to R5).
+// What one folder's watch remembers between scans (R2 to R5, R17 and R18).
 import ./reports { CancelReason, Listing, Sighting }
 import ./sightings { Run, Verdict }
 
@@ -18,6 +18,8 @@ pub type Watch {
   // Only the files of the last successful scan, so that a scan's cost doesn't grow with the past.
   runs: Map<Text, Run> = Map(),
   failures_in_a_row: Int = 0,
+  // The remembered files that the first successful scan showed unchanged, once there's been one.
+  pub readonly found_unchanged: List<Text>? = none,
 }
 
 // The file's current run, which has no sighting if the last successful scan didn't show it.
@@ -35,11 +37,17 @@ pub spec fn Watch.calls_for(self, change: Change, listing: Listing) -> Bool {
   }
 }
 
-pub fn Watch.new(folder: Str) -> Watch {
+// A remembered file begins as though just sighted, in a run that's accepted already.
+pub fn Watch.new(folder: Str, remembered: Listing = Map()) -> Watch {
   claim result.folder == folder and result.failures_in_a_row == 0
-  claim every name: Text { result.run_of(name) == Run {} }
+  claim result.found_unchanged is none
+  claim every name: Text {
+    result.run_of(name) == Run { sighting: remembered.get(name), is_accepted: remembered.has(name) }
+  }
 
-  Watch { folder }
+  var runs = Map<Text, Run>()
+  for name, sighting in remembered { runs[name] = Run { sighting, is_accepted: true } }
+  Watch { folder, runs }
 }
 
 // Takes in a successful scan. The acceptances that it returns are in name byte order.
@@ -53,6 +61,7 @@ pub fn Watch.record_listing(edit self, listing: Listing) -> List<Change> {
 
   claim @failures_in_a_row == 0 and @folder == old @folder
 
+  if @found_unchanged is none { @found_unchanged = @unchanged_in(listing) }
   previous = replace(edit @runs, Map())
   @failures_in_a_row = 0
 
@@ -90,6 +99,10 @@ pub fn Watch.record_listing(edit self, listing: Listing) -> List<Change> {
   }
 
   changes
+}
+
+fn Watch.unchanged_in(self, listing: Listing) -> List<Text> {
+  @runs.keys().filter(name => listing.has(name) and listing.get(name) == @runs[name].sighting)
 }
 
 // Takes in a scan that failed or timed out.
