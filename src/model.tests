@@ -1,7 +1,9 @@
-// A slow, plain version of R1 to R12, written from the spec. It has no tasks: it reads a scenario's
-// delays ahead, and jumps from each event to the next. It calls none of the watcher's code.
+// A slow, plain version of R1 to R12 and R16 to R18, written from the spec. It has no tasks: it
+// reads a scenario's delays ahead, and jumps from each event to the next. It calls none of the
+// watcher's code.
 import ./outside { Outside }
 import ./reports { Listing }
+import ./samples { Past }
 import ./scenario { Reply, Scenario, Subject }
 import ./watcher { Settings }
 
@@ -12,6 +14,7 @@ type Folder {
   shown: Listing = Map(),
   accepted: Set<Text> = Set(),
   failures: Int = 0,
+  first_shown: Listing? = none,
 }
 
 type State = queued | parsing(Outside.parse) | publishing(Text, Outside.publish) | done(Text)
@@ -33,6 +36,7 @@ pub data Prediction { lines: List<Text>, turns: Set<Turn> }
 type Model {
   scenario: Scenario,
   settings: Settings,
+  past: List<Past>,
   now: Duration = 0s,
   is_stopped: Bool = false,
   folders: List<Folder>,
@@ -43,9 +47,18 @@ type Model {
 }
 
 // Returns none if two events coincide, since R13 then allows more than one answer.
-pub fn predict(scenario: Scenario, settings: Settings) -> Prediction? {
+pub fn predict(scenario: Scenario, settings: Settings, past: [Past] = []) -> Prediction? {
   folders = scenario.scans.keys().sorted().map(name => Folder { name })
-  var model = Model { scenario, settings, folders }
+  var model = Model { scenario, settings, past, folders }
+  for at, folder in folders {
+    for line in past {
+      if model.remembered(folder.name, line.name) == line {
+        model.folders[at].shown[line.name] = line.sighting
+        model.folders[at].accepted.add(line.name)
+      }
+    }
+  }
+
   for at in 0..folders.size { model.plan_scan(at, 0s) }
   loop {
     events = model.coming_events()
@@ -63,6 +76,16 @@ pub fn predict(scenario: Scenario, settings: Settings) -> Prediction? {
 
     model.start_versions()
   }
+}
+
+fn Model.highest(self, folder: Str, name: Str) -> Past? {
+  lines = @past.filter(line => line.folder == folder and line.name == name)
+  lines.sorted_by(line => line.number).last()
+}
+
+fn Model.remembered(self, folder: Str, name: Str) -> Past? {
+  line = try @highest(folder, name)
+  if line.outcome.starts_with("published") or line.outcome == "rejected" { line } else { none }
 }
 
 fn Version.is_running(self) -> Bool { @state is :parsing(_) | :publishing(_, _) }
@@ -138,6 +161,7 @@ fn Model.compare(edit self, at: Int, listing: Listing) {
     }
   }
 
+  if folder.first_shown is none { folder.first_shown = listing }
   folder.shown = listing
   folder.failures = 0
 }
@@ -211,12 +235,18 @@ fn Model.lines(self) -> List<Text> {
   var lines = List<Text>()
   for folder in @folders {
     if folder.failures == 3 { lines.push("{folder.name}/ lost") }
-    names = Set.of(@versions.map(version => version.subject.name) + folder.shown.keys())
-    for name in names.keys().sorted() {
+    first_shown = folder.first_shown else Listing()
+    ingested = @versions.map(version => version.subject.name)
+    for name in Set.of(ingested + first_shown.keys() + folder.shown.keys()).keys().sorted() {
+      if @remembered(folder.name, name) is some(line) and first_shown.get(name) == line.sighting {
+        lines.push("{folder.name}/{name} {line.number} {line.sighting} earlier {line.outcome}")
+      }
+
+      first = 1 + (@highest(folder.name, name)?.number else 0)
       for at, version in @versions.filter(version => version.is_of(folder.name, name)) {
         :done(outcome) = version.state else panic("the run has ended")
         seen = version.subject.sighting
-        lines.push("{folder.name}/{name} {at + 1} {seen.size}:{seen.stamp} {outcome}")
+        lines.push("{folder.name}/{name} {first + at} {seen.size}:{seen.stamp} {outcome}")
       }
 
       if folder.shown.get(name) is some(seen) and not folder.accepted.has(name) {
@@ -225,6 +255,6 @@ fn Model.lines(self) -> List<Text> {
     }
   }
 
-  published = lines.count(line => line.contains(" published "))
+  published = lines.count(line => line.contains(" published ") and not line.contains(" earlier "))
   lines + ["total {@versions.size} published {published}", "took {@now.ms()}"]
 }

@@ -1,6 +1,7 @@
 // Makes up busy scenarios for tests. They have few names and sightings, so that versions often
 // repeat, replace one another and wait for a worker.
 import random { Rng }
+import ./reports { Sighting }
 import ./scenario { Scenario }
 import ./watcher { Settings }
 
@@ -34,6 +35,44 @@ pub fn make(seed: Int, grain: Int) -> Sample {
       deadline: Duration.from_ms(maker.deadline),
     },
   }
+}
+
+// A line that an earlier run left in the ledger.
+pub data Past { folder: Text, name: Text, number: Int, sighting: Sighting, outcome: Text }
+
+// Makes up a ledger for the samples' files. Its numbers have gaps, and come in any order.
+pub fn make_past(seed: Int) -> List<Past> {
+  var rng = random.new(~seed), past = List<Past>()
+  outcomes = "published Lee 50,published Kim 80,rejected,replaced,withdrawn,failed,unpublished,stopped".split(
+    ','
+  ).list()
+  for folder in folders {
+    for name in names {
+      for number in [1, 2, 9, 10] {
+        if rng.below(3) > 0 { continue }
+        sighting = Sighting { size: 1, stamp: 1 + rng.below(2) }
+        past.push(Past {
+          folder,
+          name,
+          number,
+          sighting,
+          outcome: outcomes[rng.below(outcomes.size)],
+        })
+      }
+    }
+  }
+
+  rng.shuffle(edit past)
+  past
+}
+
+pub fn ledger_text(past: [Past]) -> Text {
+  var text = ""
+  for Past { folder, name, number, sighting, outcome } in past {
+    text.add("{folder}/{name} {number} {sighting} {outcome}\n")
+  }
+
+  text
 }
 
 type Maker { rng: Rng, grain: Int, deadline: Int = 1000, lines: List<Text> = [] }

@@ -229,3 +229,19 @@ test "the plain model agrees for any seed" (seed: Int) {
   expected = model.predict(sample.scenario, sample.settings) else return
   expect play_scenario(sample.scenario, sample.settings) == expected.lines
 }
+
+test "with a ledger too, the list and the running time match the plain model's" {
+  set_time_limit(120s)
+  var lines = List<Text>()
+  for seed in 0..400 {
+    (sample, past) = (samples.make(seed, grain: 1), samples.make_past(seed))
+    expected = model.predict(sample.scenario, sample.settings, past) else continue
+    listed = play_scenario(sample.scenario, sample.settings, samples.ledger_text(past))
+    expect (seed, listed) == (seed, expected.lines)
+    lines += listed
+  }
+
+  for part in [" earlier published ", " earlier rejected", " 11 1:", " 12 1:"] {
+    expect lines.count(line => line.contains(part)) >= 20
+  }
+}
