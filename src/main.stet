@@ -1,15 +1,17 @@
-// scoutwatch [--interval MS] [--workers N] [--tries N] [--deadline MS] SCENARIO
+// scoutwatch [--interval MS] [--workers N] [--tries N] [--deadline MS] [--ledger FILE] SCENARIO
 //
 // Watches the scenario's folders until they end, and lists what became of each report.
 import io
 import sockets { SignalQueue }
 import system
 import ./history { History }
-import ./options
+import ./ledger
+import ./options { Options }
 import ./outside { Outside }
 import ./player { Player, Replies, Unused }
-import ./scenario
+import ./scenario { Scenario }
 import ./signals { StopOnSignal }
+import ./summary { Summary }
 import ./watcher { Settings }
 
 fn main() -> u8 {
@@ -19,18 +21,32 @@ fn main() -> u8 {
   }
 
   // Signals are caught only from here, so that they can still end a read from a stalled pipe.
-  sockets.receive_signals([:int, :term], received => play(contents, chosen.settings, received))
+  sockets.receive_signals([:int, :term], received => play(contents, chosen, received))
 }
 
-fn play(contents: [u8], settings: Settings, received: SignalQueue) -> u8 {
+fn play(contents: [u8], chosen: Options, received: SignalQueue) -> u8 {
   played = scenario.read(contents) catch e { return report(2, "malformed line {e.line_number}") }
-  folders = played.scans.keys()
-  summary = with Replies = Unused { scenario: played }, Outside = Player {} {
-    with Outside = StopOnSignal { signals: received } {
-      watcher.run(folders, settings, Frozen.of(History()))
-    }
-  }
+  path =
+    chosen.ledger else return finish(watch(played, chosen.settings, Frozen.of(History()), received))
 
+  (_held, past) = ledger.open("{path}") catch e { return report(2, e.message(path)) }
+  finish(watch(played, chosen.settings, past, received))
+}
+
+fn watch(
+  take played: Scenario,
+  settings: Settings,
+  past: Frozen<History>,
+  received: SignalQueue,
+) -> Summary {
+  folders = played.scans.keys()
+  with Replies = Unused { scenario: played }, Outside = Player {} {
+    with Outside = StopOnSignal { signals: received } { watcher.run(folders, settings, past) }
+  }
+}
+
+// Prints the list, and returns the exit code.
+fn finish(summary: Summary) -> u8 {
   io.write_stdout(summary.text()) catch e { return report(3, "output lost: {e}") }
   if summary.is_incomplete() { report(1, "incomplete") } else { 0 }
 }

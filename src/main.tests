@@ -1,7 +1,9 @@
 // These tests run the real main on a simulated machine. They include the spec's examples.
 import tasks
 import unix { SignalKind }
-import server/scenarios { CommandResult, run_command, start_command }
+import server/scenarios {
+  CommandResult, main_host, read_file, run_command, start_command, write_file,
+}
 
 // Runs a scene on a machine whose s.txt has these lines.
 fn with_scenario(lines: [Str], scene: fn()) {
@@ -209,5 +211,113 @@ test "a signal stops the run, and more of them do nothing" with scenarios {
     expect process.wait_for_exit(7s) == 1 and process.stderr() == "incomplete\n"
     expect process.stdout()
       == as_text(["e/a 1 1:1 published Ito 45", "e/b 1 1:1 stopped", "total 2 published 1"])
+  })
+}
+
+const two_reports: List<Str> = [
+  "scan w 0 ok p=5:1 q=6:1",
+  "scan w 0 ok p=5:1 q=6:1",
+  "parse w p 5:1 0 ok Lee 70",
+  "parse w q 6:1 0 ok Kim 65",
+]
+
+test "a run goes on from each file's highest line in the ledger" with scenarios {
+  lines: List<Str> = [
+    "scan n 0 fail",
+    "scan n 0 ok a=1:1 b=4:4",
+    "scan n 0 ok a=1:1 b=4:4 c=5:5",
+    "scan n 0 ok a=1:1 c=5:5",
+    "scan one 0 ok r=6:6",
+    "scan down 0 fail",
+    "parse n a 1:1 0 ok Cole 60",
+    "parse n c 5:5 0 ok Lee 50",
+  ]
+  before = as_text([
+    "n/a 10 2:2 withdrawn",
+    "n/a 9 1:1 published Cole 60",
+    "n/b 3 4:4 published Ruiz 55",
+    "n/b 2 3:3 unpublished",
+    "n/c 1 5:5 published Lee 50",
+    "old/x 1 1:1 published Ito 20",
+    "one/r 4 6:6 published Kim 30",
+    "down/r 1 1:1 rejected",
+  ])
+  with_scenario(lines, () => {
+    write_file("ledger.txt", before)
+    expect run_command("--ledger ledger.txt s.txt") == complete([
+      "n/a 11 1:1 published Cole 60",
+      "n/b 3 4:4 earlier published Ruiz 55",
+      "n/c 2 5:5 published Lee 50",
+      "one/r 4 6:6 earlier published Kim 30",
+      "total 2 published 2",
+    ])
+  })
+}
+
+test "an absent ledger is created empty" with scenarios {
+  with_scenario([], () => {
+    expect run_command("--ledger l s.txt") == complete(["total 0 published 0"])
+    expect read_file("l") == ""
+  })
+}
+
+test "a mistake in the options or the scenario comes first, and creates no ledger" with scenarios {
+  with_scenario(["scan east x ok"], () => {
+    path = each("l", ".")
+    expect run_command("--ledger {path} --tries 0 s.txt") == refused("bad option: --tries")
+    expect run_command("--ledger {path}") == refused("missing scenario")
+    expect run_command("--ledger {path} none.txt") == refused("unreadable: none.txt")
+    expect run_command("--ledger {path} s.txt") == refused("malformed line 1")
+    expect read_file("l") is none
+  })
+}
+
+test "a ledger has to be a regular file that can be created, read and written" with scenarios {
+  with_scenario(two_reports, () => {
+    write_file("books/ledger.txt", "")
+    write_file("private", "x\n")
+    main_host().edit_disk(disk => disk.denied.push("private"))
+    path = each("books", "none/ledger.txt", "s.txt/l", "/dev/null", "private")
+    expect run_command("--ledger {path} s.txt") == refused("bad ledger: {path}")
+  })
+}
+
+test "a ledger that can't be locked isn't created, nor removed" with scenarios {
+  with_scenario(two_reports, () => {
+    write_file("old", "")
+    main_host().edit_disk(disk => { disk.has_flock = false })
+    expect run_command("--ledger new s.txt") == refused("bad ledger: new")
+    expect run_command("--ledger old s.txt") == refused("bad ledger: old")
+    expect read_file("new") is none and read_file("old") == ""
+  })
+}
+
+test "a malformed ledger is left as it was, even its cut-short line" with scenarios {
+  before = as_text([
+    "w/p 1 5:1 failed",
+    "w/q 1 6:1 stopped",
+    "w/p 1 5:1 published Lee 50",
+    "w/q 2 6:1 published Kim 57",
+  ]) + each("", "w/q 3")
+  with_scenario(two_reports, () => {
+    write_file("ledger.txt", before)
+    expect run_command("--ledger ledger.txt s.txt") == refused("malformed ledger line 3")
+    expect read_file("ledger.txt") == before
+  })
+}
+
+test "a ledger is busy while a run uses it, and free once that run is killed" with scenarios {
+  with_scenario(["scan a 0 silent"], () => {
+    write_file("empty.txt", "")
+    first = start_command("--ledger l --deadline 3600000 s.txt")
+    _ = tasks.sleep(1s)
+    write_file("l", "x\nx")
+    second = start_command("--ledger ./l empty.txt")
+    expect second.wait_for_exit(100ms) == 2 and second.stderr() == "ledger busy: ./l\n"
+    expect read_file("l") == "x\nx"
+
+    first.signal(:kill)
+    _ = first.wait_for_exit(1s)
+    expect run_command("--ledger l empty.txt") == refused("malformed ledger line 1")
   })
 }

@@ -6,26 +6,27 @@ import ./picking { Workers }
 import ./steps { Tries }
 import ./watcher { Settings }
 
-pub data Options { settings: Settings, scenario: Setting }
+pub data Options { settings: Settings, ledger: Setting?, scenario: Setting }
 
 pub type UsageError = bad_option(Text) | missing_value(Text) | missing_scenario
 
 type Deadline = Int where 1 <= it <= 3_600_000
 
-type Option = interval | workers | tries | deadline
+type Option = interval | workers | tries | deadline | ledger
 
 pub fn read(arguments: [Setting]) -> Options {
-  var settings = Settings {}, at = 0
+  var settings = Settings {}, ledger: Setting? = none, at = 0
   while arguments.get(at) is some(argument) and is_option(argument) {
     option = find_option(argument) else fail UsageError.bad_option("{argument}")
     value = arguments.get(at + 1) else fail UsageError.missing_value("{argument}")
     settings = with_option(settings, option, value) else fail UsageError.bad_option("{argument}")
+    if option is :ledger { ledger = value }
     at += 2
   }
 
   match arguments[at..] {
     [] => fail UsageError.missing_scenario
-    [scenario] => Options { settings, scenario }
+    [scenario] => Options { settings, ledger, scenario }
     [_, extra, ..] => fail UsageError.bad_option("{extra}")
   }
 }
@@ -34,14 +35,15 @@ fn is_option(argument: Str) -> Bool { argument.starts_with("-") and argument != 
 
 fn find_option(argument: Str) -> Option? { Option.from_name(try argument.strip_prefix("--")) }
 
-// Returns none if the value isn't a number in the option's range.
+// Returns none if the value isn't one that the option allows.
 fn with_option(settings: Settings, option: Option, value: Str) -> Settings? {
-  number = try numbers.parse(value)
+  number = numbers.parse(value)
   match option {
-    :interval => Settings { ..settings, interval: Duration.from_ms(try Millis.of(number)) }
-    :workers => Settings { ..settings, workers: try Workers.of(number) }
-    :tries => Settings { ..settings, tries: try Tries.of(number) }
-    :deadline => Settings { ..settings, deadline: Duration.from_ms(try Deadline.of(number)) }
+    :interval => Settings { ..settings, interval: Duration.from_ms(try Millis.of(try number)) }
+    :workers => Settings { ..settings, workers: try Workers.of(try number) }
+    :tries => Settings { ..settings, tries: try Tries.of(try number) }
+    :deadline => Settings { ..settings, deadline: Duration.from_ms(try Deadline.of(try number)) }
+    :ledger => if value.is_empty() { none } else { settings }
   }
 }
 

@@ -40,3 +40,13 @@ test "the leftmost mistake is the one reported" {
   expect refusal("s --tries 1") == "bad option: --tries"
   expect refusal("s t u") == "bad option: t"
 }
+
+test "there's no ledger unless one is named, and any name but an empty one will do" {
+  expect read_line("s").ledger is none
+  name = each("l", "0", "-", "--tries")
+  expect read_line("--ledger first --ledger {name} s").ledger.map(path => "{path}") == Text(name)
+  expect refusal("--ledger") == "missing value: --ledger"
+  expect read(
+    ["--ledger", "", "--ledger", "l", "s"].map(word => system.any_setting(word))
+  ) fails UsageError.bad_option("--ledger")
+}
