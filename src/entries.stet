@@ -12,6 +12,12 @@ pub fn line(version: Version, outcome: Outcome) -> Text {
   "{heading(version)} {describe(outcome)}\n"
 }
 
+pub fn lines(ended: [Entry]) -> Text {
+  var text = ""
+  for entry in ended { text.add(line(entry.version, entry.outcome)) }
+  text
+}
+
 // The list's line for a remembered file (R18).
 pub fn earlier_line(version: Version, outcome: Outcome) -> Text {
   "{heading(version)} earlier {describe(outcome)}\n"

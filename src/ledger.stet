@@ -45,6 +45,9 @@ fn open_locked(path: Path) -> io.File {
   file
 }
 
+// If this fails, whole lines that got in stay, and the next run removes any part of one.
+pub fn Ledger.add(self, lines: Str) { @file.add(lines) }
+
 pub fn Refusal.message(self, path: Str) -> Text {
   match self {
     :bad => "bad ledger: {path}"

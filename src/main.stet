@@ -5,7 +5,7 @@ import io
 import sockets { SignalQueue }
 import system
 import ./history { History }
-import ./ledger
+import ./ledger { Ledger }
 import ./options { Options }
 import ./outside { Outside }
 import ./player { Player, Replies, Unused }
@@ -26,29 +26,32 @@ fn main() -> u8 {
 
 fn play(contents: [u8], chosen: Options, received: SignalQueue) -> u8 {
   played = scenario.read(contents) catch e { return report(2, "malformed line {e.line_number}") }
-  path =
-    chosen.ledger else return finish(watch(played, chosen.settings, Frozen.of(History()), received))
+  path = chosen.ledger
+    else return finish(watch(played, chosen.settings, Frozen.of(History()), none, received))
 
-  (_held, past) = ledger.open("{path}") catch e { return report(2, e.message(path)) }
-  finish(watch(played, chosen.settings, past, received))
+  (kept, past) = ledger.open("{path}") catch e { return report(2, e.message(path)) }
+  finish(watch(played, chosen.settings, past, take kept, received))
 }
 
 fn watch(
   take played: Scenario,
   settings: Settings,
   past: Frozen<History>,
+  kept: Ledger?,
   received: SignalQueue,
 ) -> Summary {
   folders = played.scans.keys()
   with Replies = Unused { scenario: played }, Outside = Player {} {
-    with Outside = StopOnSignal { signals: received } { watcher.run(folders, settings, past) }
+    with Outside = StopOnSignal { signals: received } { watcher.run(folders, settings, past, kept) }
   }
 }
 
 // Prints the list, and returns the exit code.
 fn finish(summary: Summary) -> u8 {
-  io.write_stdout(summary.text()) catch e { return report(3, "output lost: {e}") }
-  if summary.is_incomplete() { report(1, "incomplete") } else { 0 }
+  var exit_code: u8 = 0
+  io.write_stdout(summary.text()) catch e { exit_code = report(3, "output lost: {e}") }
+  if summary.ledger_loss is some(reason) { exit_code = report(3, "ledger lost: {reason}") }
+  if exit_code == 0 and summary.is_incomplete() { report(1, "incomplete") } else { exit_code }
 }
 
 // Prints one line on standard error, with any control characters escaped, and returns the code.

@@ -251,6 +251,8 @@ test "a run goes on from each file's highest line in the ledger" with scenarios 
       "one/r 4 6:6 earlier published Kim 30",
       "total 2 published 2",
     ])
+    expect read_file("ledger.txt")
+      == before + as_text(["n/a 11 1:1 published Cole 60", "n/c 2 5:5 published Lee 50"])
   })
 }
 
@@ -319,5 +321,127 @@ test "a ledger is busy while a run uses it, and free once that run is killed" wi
     first.signal(:kill)
     _ = first.wait_for_exit(1s)
     expect run_command("--ledger l empty.txt") == refused("malformed ledger line 1")
+  })
+}
+
+test "three runs share a ledger" with scenarios {
+  scans = List.filled(2, Text("scan east 0 ok a=7:1 b=8:1 c=9:1\n")).join("")
+  with_scenario([], () => {
+    write_file(
+      "s.txt",
+      scans + as_text([
+        "parse east a 7:1 0 ok Ito 45",
+        "parse east b 8:1 0 bad",
+        "parse east c 9:1 950 ok Kim 50",
+        "stop 800",
+      ]),
+    )
+    expect run_command("--ledger ledger.txt --workers 1 s.txt") == incomplete([
+      "east/a 1 7:1 published Ito 45",
+      "east/b 1 8:1 rejected",
+      "east/c 1 9:1 stopped",
+      "total 3 published 1",
+    ])
+
+    write_file(
+      "t.txt",
+      scans + as_text([
+        "parse east a 7:1 0 ok Ito 80",
+        "parse east b 8:1 0 ok Diaz 80",
+        "parse east c 9:1 0 ok Kim 50",
+      ]),
+    )
+    expect run_command("--ledger ledger.txt t.txt") == complete([
+      "east/a 1 7:1 earlier published Ito 45",
+      "east/b 1 8:1 earlier rejected",
+      "east/c 2 9:1 published Kim 50",
+      "total 1 published 1",
+    ])
+
+    write_file("u.txt", as_text([
+      "scan east 0 ok a=7:2 b=8:1 c=9:1",
+      "scan east 0 ok a=7:2 c=9:1",
+      "scan east 0 ok a=7:2 b=8:1 c=9:1",
+      "scan east 0 ok a=7:2 b=8:1 c=10:2",
+      "parse east a 7:2 0 ok Ito 55",
+      "parse east b 8:1 0 ok Diaz 40",
+    ]))
+    expect run_command("--ledger ledger.txt u.txt") == complete([
+      "east/a 2 7:2 published Ito 55",
+      "east/b 1 8:1 earlier rejected",
+      "east/b 2 8:1 published Diaz 40",
+      "east/c 2 9:1 earlier published Kim 50",
+      "east/c - 10:2 unsettled",
+      "total 2 published 2",
+    ])
+  })
+}
+
+test "a line that was cut short is ignored and removed, even if it looks whole" with scenarios {
+  with_scenario(two_reports, () => {
+    write_file("ledger.txt", "w/p 1 5:1 published Lee 50\nw/q 1 6:1 published Kim 60")
+    expect run_command("--ledger ledger.txt s.txt") == complete([
+      "w/p 1 5:1 earlier published Lee 50",
+      "w/q 1 6:1 published Kim 65",
+      "total 1 published 1",
+    ])
+    expect run_command("--ledger ledger.txt s.txt") == complete([
+      "w/p 1 5:1 earlier published Lee 50",
+      "w/q 1 6:1 earlier published Kim 65",
+      "total 0 published 0",
+    ])
+    expect read_file("ledger.txt") == "w/p 1 5:1 published Lee 50\nw/q 1 6:1 published Kim 65\n"
+  })
+}
+
+test "each line is added as its version ends, even in the queue" with scenarios {
+  lines: List<Str> = [
+    "scan e 0 ok a=1:1 b=1:1 c=1:1",
+    "scan e 0 ok a=1:1 b=1:1 c=1:1",
+    "scan e 2000 ok b=1:1",
+    "parse e a 1:1 0 bad",
+    "parse e b 1:1 0 silent",
+  ]
+  with_scenario(lines, () => {
+    process = start_command("--ledger l --workers 1 --deadline 60000 s.txt")
+    _ = tasks.sleep(1s)
+    expect read_file("l") == "e/a 1 1:1 rejected\n"
+    _ = tasks.sleep(2s)
+    process.signal(:kill)
+    expect read_file("l") == "e/a 1 1:1 rejected\ne/c 1 1:1 withdrawn\n"
+  })
+}
+
+test "a line that can't be written stops the run, and the next run goes on" with scenarios {
+  lines: List<Str> = [
+    "scan e 0 ok a=1:1 b=1:1 c=1:1",
+    "scan e 0 ok a=1:1 b=1:1 c=1:1",
+    "scan other 60000 ok",
+    "parse e a 1:1 0 ok Ito 45",
+    "parse e b 1:1 0 ok Kim 50",
+    "parse e c 1:1 0 ok Lee 55",
+  ]
+  (a, b) = ("e/a 1 1:1 published Ito 45", "e/b 1 1:1 published Kim 50")
+  room = a.size + 1 + each(0, 5, b.size)
+  with_scenario(lines, () => {
+    main_host().edit_disk(disk => { disk.free_bytes = room })
+    process = start_command("--ledger l --workers 1 --deadline 3600000 s.txt")
+    expect process.wait_for_exit(1s) == 3
+    expect process.stdout() == as_text([a, b, "e/c 1 1:1 stopped", "total 3 published 2"])
+    expect process.stderr() == "ledger lost: \"l\": the disk is full\n"
+
+    main_host().edit_disk(disk => { disk.free_bytes = 1000 })
+    expect run_command("--ledger l --workers 1 s.txt").exit_code == 0
+    expect read_file("l") == as_text([a, b, "e/c 1 1:1 published Lee 55"])
+  })
+}
+
+test "a ledger and a list that are both lost are both reported" with scenarios {
+  with_scenario(two_reports, () => {
+    main_host().edit_disk(disk => { disk.free_bytes = 0 })
+    process = start_command("--ledger l s.txt")
+    process.close_output()
+    expect process.wait_for_exit(1m) == 3
+    expect process.stderr().lines().map(line => line.cut(':').0) == ["output lost", "ledger lost"]
   })
 }

@@ -3,6 +3,7 @@
 part schedule_states, schedule_scans
 
 import big { Nat }
+import ./entries { Entry }
 import ./history { History }
 import ./picking { FileId, Queue, VersionId, Workers }
 import ./reports { CancelReason, Listing, Outcome, Sighting, Version }
@@ -25,6 +26,7 @@ pub type Schedule {
   files: Map<(Text, Text), File> = Map(),  // by folder and name
   queue: Queue,
   running: Map<FileId, Progress> = Map(),
+  ended: List<VersionId> = [],  // in the order that they got their outcomes
   was_stopped: Bool = false,
 }
   claim @running.size <= @workers
@@ -191,6 +193,7 @@ fn Schedule.cancel(edit self, folder: Str, name: Str, reason: CancelReason) {
 
   if @queue.remove(file.latest) is not none {
     @records[Int(file.latest)].outcome = mark.outcome()
+    @ended.push(file.latest)
   } else if edit @running.get(file.id) is some(progress) and progress.is_cancelable() {
     progress.mark = mark
   }
@@ -224,6 +227,7 @@ pub fn Schedule.stop(edit self) {
     }
 
     @records[Int(waiting.key)].outcome = :stopped
+    @ended.push(waiting.key)
   }
 
   for _, edit progress in @running {
@@ -320,6 +324,7 @@ pub fn Schedule.record_call(edit self, file: FileId, answer: CallResult) -> Step
     :publish(_) => progress = Progress { id: progress.id, phase: :publish }
     :end(outcome) => {
       @records[Int(progress.id)].outcome = outcome
+      @ended.push(progress.id)
       @running.swap_remove(file)
     }
   }
@@ -332,6 +337,16 @@ pub fn Schedule.is_idle(self) -> Bool {
   claim result == every record in @records { record.outcome is not none }
 
   @queue.is_empty() and @running.is_empty()
+}
+
+pub fn Schedule.ended_count(self) -> Int { @ended.size }
+
+// The versions that got their outcomes after the first `count` did, in that order.
+pub fn Schedule.ended_after(self, count: Int) -> List<Entry> {
+  @ended[count..].map(id => {
+    record = @records[Int(id)]
+    Entry { version: record.version, outcome: record.outcome else panic("it has ended") }
+  })
 }
 
 // Every version with its outcome, in the order that they were accepted.

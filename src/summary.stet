@@ -8,6 +8,7 @@ pub data Summary {
   watches: List<Watch>,
   outcomes: List<(Version, Outcome)>,
   earlier: List<Entry> = [],  // the ledger's lines for the files that were found unchanged
+  ledger_loss: Text? = none,  // why a line couldn't be written
 }
 
 // A folder's own line has an empty name, which sorts before its files.

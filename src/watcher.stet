@@ -1,8 +1,11 @@
 // Runs a task for each folder and for each worker. They make the calls and do the waiting, and
 // leave each decision to the folder's Watch or to the Schedule that they share.
+part watcher_ledger
+
 import tasks
 import ./entries { Entry }
 import ./history { History }
+import ./ledger { Ledger }
 import ./outside { Outside }
 import ./picking { Workers }
 import ./reports { Listing, Report }
@@ -26,26 +29,40 @@ shared port Versions = Schedule {
   is_marked,
   record_call,
   is_idle,
+  ended_count,
+  ended_after,
   outcomes,
 }
 
-// Woken when a version may have become free to start, or the last one may have ended.
+// Woken when a version may have become free to start, or one may have ended.
 const work_changed = tasks.Notify.new()
 
-// Woken when a running version may have been marked.
+// Woken when a running version may have been marked, or the Schedule stopped.
 const marks_changed = tasks.Notify.new()
 
-// Returns once every watch has ended and every version has an outcome (R12).
-pub fn run(folders: [Text], settings: Settings, history: Frozen<History>) -> Summary {
+// Returns once every watch has ended and every version has an outcome (R12), and any ledger has its
+// lines.
+pub fn run(
+  folders: [Text],
+  settings: Settings,
+  history: Frozen<History>,
+  ledger: Ledger? = none,
+) -> Summary {
   claim never uses Outside.publish except [run_to_outcome]
 
-  with Versions = Schedule(settings.workers, settings.tries, history) {
+  with Versions = Schedule(settings.workers, settings.tries, history),
+      Writing = Progress { is_writing: ledger is not none } {
     watches = tasks.cancel_when(
       () => watch_all(folders, settings, history),
-      () => tasks.each_index(settings.workers, _ => work(settings.deadline)),
+      () => {
+        _ = tasks.all(
+          () => tasks.each_index(settings.workers, _ => work(settings.deadline)),
+          () => if ledger is some(kept) { keep_ledger(kept) },
+        )
+      },
     )
     earlier = watches.flat_map(watch => earlier_entries(watch, history))
-    Summary { watches, outcomes: Versions.outcomes(), earlier }
+    Summary { watches, outcomes: Versions.outcomes(), earlier, ledger_loss: Writing.lost_because() }
   }
 }
 
@@ -56,7 +73,7 @@ fn earlier_entries(watch: Watch, history: History) -> List<Entry> {
 
 // A stop cancels the watches. It doesn't cancel the workers, so that a publish call can finish.
 fn watch_all(folders: [Text], settings: Settings, history: History) -> List<Watch> {
-  watches = tasks.cancel_when(() => watch_until_idle(folders, settings, history), stop_when_asked)
+  watches = tasks.cancel_when(() => watch_until_idle(folders, settings, history), wait_for_stop)
   wait_until_idle()
   watches
 }
@@ -68,7 +85,15 @@ fn watch_until_idle(folders: [Text], settings: Settings, history: History) -> Li
   watches
 }
 
-fn wait_until_idle() { _ = work_changed.wait_until(() => Versions.is_idle()) }
+fn wait_until_idle() {
+  _ = work_changed.wait_until(() => Versions.is_idle())
+  wait_for_ledger()
+}
+
+// A ledger that's lost stops the Schedule without being asked.
+fn wait_for_stop() { tasks.cancel_when(stop_when_asked, wait_until_stopped) }
+
+fn wait_until_stopped() { _ = marks_changed.wait_until(() => Versions.is_stopped()) }
 
 fn stop_when_asked() {
   // The Schedule is stopped exactly if the wait ends for any reason but the end of the run.
@@ -154,6 +179,9 @@ fn work(deadline: Duration) {
   while work_changed.wait_for_item(() => Versions.start_next()) is :ok(job) {
     run_to_outcome(job, deadline)
     work_changed.wake_all()
+
+    // Or a kill could lose any number of finished versions, and they'd go on after a failed write.
+    wait_for_ledger()
   }
 }
 

@@ -1,0 +1,46 @@
+// The task that adds each outcome to the ledger (R14 and R19). It's the only one that writes, so
+// lines can't overlap, and all that end together go in one write.
+part of watcher
+
+// How far the ledger has got through the outcomes, in the order that they were given.
+type Progress { is_writing: Bool, lines_added: Int = 0, loss: Text? = none }
+
+shared port Writing = Progress { advance, give_up, owes_none_of, lost_because }
+
+// Woken when lines have been added, or the ledger has been lost.
+const ledger_changed = tasks.Notify.new()
+
+fn Progress.advance(edit self, lines_added: Int) { @lines_added = lines_added }
+
+fn Progress.give_up(edit self, take reason: Text) { (@is_writing, @loss) = (false, reason) }
+
+fn Progress.owes_none_of(self, outcomes: Int) -> Bool {
+  not @is_writing or @lines_added >= outcomes
+}
+
+fn Progress.lost_because(self) -> Text? { @loss }
+
+// Runs until it's canceled or a write fails. A line after that could join one that was cut short.
+fn keep_ledger(ledger: Ledger) {
+  var lines_added = 0
+  while work_changed.wait_until(() => Versions.ended_count() > lines_added) {
+    ended = Versions.ended_after(lines_added)
+    ledger.add(entries.lines(ended)) catch e {
+      Versions.stop()
+      Writing.give_up("{e}")
+      announce_changes()
+      ledger_changed.wake_all()
+      return
+    }
+
+    lines_added += ended.size
+    Writing.advance(lines_added)
+    ledger_changed.wake_all()
+  }
+}
+
+// Waits until every outcome so far is in the ledger, unless there's none or it's been lost.
+fn wait_for_ledger() {
+  outcomes = Versions.ended_count()
+  _ = ledger_changed.wait_until(() => Writing.owes_none_of(outcomes))
+}
