@@ -35,7 +35,8 @@
 - A ledger's cut-short last line is removed before watching starts, even if no line is then added.
 - A worker takes no new version until its last one's line is in the ledger.
 - After a failed write, the run adds nothing more to the ledger. What that write got in stays.
-- A signal while the ledger is being read ends the run with an empty list, and exit code 0.
+- A signal while the ledger is being read ends the run with an empty list, and exit code 0,
+  unless the ledger is refused within the next quarter of a second.
 - A run holds an flock on its ledger, so any other program that holds one makes it busy. A ledger
   that can't be locked at all is a `bad ledger`.
 - A run keeps to the file that it opened, even if that's renamed or removed meanwhile.

@@ -1,4 +1,6 @@
 // The ledger's file, which a run holds alone from before it watches until it ends (R14 and R15).
+// Other threads do the work here, so that neither a hung disk nor a long ledger holds up a stop.
+import cores
 import io
 import ./history { History }
 
@@ -6,20 +8,23 @@ pub type Ledger { file: io.File }
 
 pub type Refusal = bad | busy | malformed(line_number: Int)
 
+pub type Opening = opened(Ledger, Frozen<History>) | refused(Refusal) | canceled
+
 // Creates the file if it's absent. A refusal leaves it as it was.
-pub fn open(path: Path) -> (Ledger, Frozen<History>) {
+pub fn open(path: Path) -> Opening {
   {
-    file = open_locked(path)
-    contents = file.read_all()
-    past = Frozen.of(history.read(contents))
+    file = cores.without_blocking(() => open_locked(path))
+    contents = cores.without_blocking(() => file.read_all())
+    past = cores.compute(() => Frozen.of(history.read(contents))) else return :canceled
     whole_size = history.complete_lines(contents).size
-    if whole_size < contents.size { file.resize(whole_size) }
-    (Ledger { file }, past)
+    if whole_size < contents.size { cores.without_blocking(() => file.resize(whole_size)) }
+    :opened(Ledger { file }, past)
   } catch e {
-    fail match e {
-      io.Error(_) => Refusal.bad
-      history.Malformed(malformed) => Refusal.malformed(malformed.line_number)
-      Refusal(refusal) => refusal
+    match e {
+      cores.Interrupted(_) => :canceled
+      io.Error(_) => :refused(:bad)
+      history.Malformed(malformed) => :refused(:malformed(malformed.line_number))
+      Refusal(refusal) => :refused(refusal)
     }
   }
 }
@@ -46,7 +51,12 @@ fn open_locked(path: Path) -> io.File {
 }
 
 // If this fails, whole lines that got in stay, and the next run removes any part of one.
-pub fn Ledger.add(self, lines: Str) { @file.add(lines) }
+// It fails if it's canceled, though the write may still go through.
+pub fn Ledger.add(self, lines: Str) {
+  cores.without_blocking(() => @file.add(lines)) catch cores.Interrupted(_) {
+    fail @file.error(:busy)
+  }
+}
 
 pub fn Refusal.message(self, path: Str) -> Text {
   match self {

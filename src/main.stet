@@ -4,6 +4,7 @@
 import io
 import sockets { SignalQueue }
 import system
+import tasks
 import ./history { History }
 import ./ledger { Ledger }
 import ./options { Options }
@@ -29,8 +30,22 @@ fn play(contents: [u8], chosen: Options, received: SignalQueue) -> u8 {
   path = chosen.ledger
     else return finish(watch(played, chosen.settings, Frozen.of(History()), none, received))
 
-  (kept, past) = ledger.open("{path}") catch e { return report(2, e.message(path)) }
-  finish(watch(played, chosen.settings, past, take kept, received))
+  (opening, is_signaled) = tasks.race(() => ledger.open("{path}"), () => wait_out_signal(received))
+  match take opening {
+    :refused(refusal) => report(2, refusal.message(path))
+    :opened(kept, past) if not is_signaled =>
+      finish(watch(played, chosen.settings, past, take kept, received))
+    // A signal came before any watch began, so there's nothing to list.
+    :opened(_, _) | :canceled => finish(Summary { watches: [], outcomes: [] })
+  }
+}
+
+// Returns whether a signal came. After one, an ordinary ledger still has time to be made or
+// refused.
+fn wait_out_signal(received: SignalQueue) -> Bool {
+  if received.next() is none { return false }
+  _ = tasks.sleep(250ms)
+  true
 }
 
 fn watch(

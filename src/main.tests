@@ -2,7 +2,7 @@
 import tasks
 import unix { SignalKind }
 import server/scenarios {
-  CommandResult, main_host, read_file, run_command, start_command, write_file,
+  CommandResult, main_host, read_file, run_command, set_disk_fault, start_command, write_file,
 }
 
 // Runs a scene on a machine whose s.txt has these lines.
@@ -443,5 +443,55 @@ test "a ledger and a list that are both lost are both reported" with scenarios {
     process.close_output()
     expect process.wait_for_exit(1m) == 3
     expect process.stderr().lines().map(line => line.cut(':').0) == ["output lost", "ledger lost"]
+  })
+}
+
+test "a ledger whose disk hangs is waited for, but not long after a stop" with scenarios {
+  with_scenario(two_reports, () => {
+    process = start_command("--ledger l --workers 1 s.txt")
+    _ = tasks.sleep(200ms)
+    set_disk_fault(:stalled("l"))
+    expect process.wait_for_exit(1m) is none
+    process.signal(:term)
+    expect process.wait_for_exit(3s) == 3 and process.stderr().starts_with("ledger lost: ")
+    expect process.stdout()
+      == as_text(["w/p 1 5:1 published Lee 70", "w/q 1 6:1 stopped", "total 2 published 1"])
+  })
+}
+
+test "a disk that answers soon after a stop gets every line" with scenarios {
+  with_scenario(two_reports + ["stop 5000"], () => {
+    process = start_command("--ledger l --workers 1 s.txt")
+    _ = tasks.sleep(200ms)
+    set_disk_fault(:stalled("l"))
+    _ = tasks.sleep(6s)
+    set_disk_fault(:ok)
+    expect process.wait_for_exit(1s) == 1
+    expect read_file("l") == as_text(["w/p 1 5:1 published Lee 70", "w/q 1 6:1 stopped"])
+  })
+}
+
+test "a signal ends a run whose ledger won't open" with scenarios {
+  with_scenario(two_reports, () => {
+    write_file("l", "")
+    set_disk_fault(:stalled("l"))
+    process = start_command("--ledger l s.txt")
+    expect process.wait_for_exit(1m) is none
+    process.signal(:int)
+    expect process.wait_for_exit(1s) == 0 and process.stdout() == "total 0 published 0\n"
+  })
+}
+
+test "a signal while the ledger opens isn't lost, and hides no refusal" with scenarios {
+  (before, exit_code, list) = each(("", 0, "total 0 published 0\n"), ("x\n", 2, ""))
+  with_scenario(two_reports, () => {
+    write_file("l", before)
+    set_disk_fault(:stalled("l"))
+    process = start_command("--ledger l s.txt")
+    _ = tasks.sleep(1s)
+    process.signal(:int)
+    _ = tasks.sleep(50ms)
+    set_disk_fault(:ok)
+    expect process.wait_for_exit(1s) == exit_code and process.stdout() == list
   })
 }

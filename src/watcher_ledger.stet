@@ -25,7 +25,8 @@ fn keep_ledger(ledger: Ledger) {
   var lines_added = 0
   while work_changed.wait_until(() => Versions.ended_count() > lines_added) {
     ended = Versions.ended_after(lines_added)
-    ledger.add(entries.lines(ended)) catch e {
+    lines = entries.lines(ended)
+    tasks.cancel_when(() => ledger.add(lines), wait_out_stop) catch e {
       Versions.stop()
       Writing.give_up("{e}")
       announce_changes()
@@ -36,6 +37,15 @@ fn keep_ledger(ledger: Ledger) {
     lines_added += ended.size
     Writing.advance(lines_added)
     ledger_changed.wake_all()
+  }
+}
+
+// Returns once a stop has waited two seconds for a write (P6). It takes many short sleeps, so that
+// time in which the program was busy or suspended isn't blamed on the disk.
+fn wait_out_stop() {
+  wait_until_stopped()
+  for _ in 0..20 {
+    if tasks.sleep(100ms) is not :woke { return }
   }
 }
 
