@@ -9,7 +9,7 @@ pub data Entry { version: Version, outcome: Outcome }
 
 // The line ends with its LF.
 pub fn line(version: Version, outcome: Outcome) -> Text {
-  "{heading(version)} {describe(outcome)}\n"
+  line_ending_with(describe(outcome), version)
 }
 
 pub fn lines(ended: [Entry]) -> Text {
@@ -20,11 +20,15 @@ pub fn lines(ended: [Entry]) -> Text {
 
 // The list's line for a remembered file (R18).
 pub fn earlier_line(version: Version, outcome: Outcome) -> Text {
-  "{heading(version)} earlier {describe(outcome)}\n"
+  line_ending_with("earlier {describe(outcome)}", version)
 }
 
-fn heading(version: Version) -> Text {
-  "{version.folder}/{version.name} {version.number} {version.sighting}"
+fn line_ending_with(ending: Str, version: Version) -> Text {
+  Version { folder, name, number, sighting } = version
+
+  // A u64 is much quicker to print.
+  if number.to_u64() is some(small) { return "{folder}/{name} {small} {sighting} {ending}\n" }
+  "{folder}/{name} {number} {sighting} {ending}\n"
 }
 
 fn describe(outcome: Outcome) -> Text {

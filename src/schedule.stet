@@ -11,6 +11,8 @@ import ./sightings { Run }
 import ./steps { CallResult, Mark, Phase, Step, Tries }
 import ./watches { Change, Watch }
 
+const one = Nat.from_u64(1)
+
 // A version that has started. It's known by its file, which has no other running version.
 pub data Job { file: FileId, version: Version }
 
@@ -152,7 +154,7 @@ fn Schedule.accept(edit self, folder: Str, name: Str, sighting: Sighting) {
     highest = @records[Int(known.latest)].version.number
   }
 
-  number = highest.add(Nat.from_u64(1))
+  number = highest.add(one)
   prove number.value()
       == @history.highest_value(folder, name) + 1 + count_of_file(@records, key) by {
     latest_number_counts_all(self, key)

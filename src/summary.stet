@@ -12,9 +12,10 @@ pub data Summary {
 }
 
 // A folder's own line has an empty name, which sorts before its files.
-type Line { folder: Text, name: Text, text: Text }
+type Line { folder: Str, name: Str, text: Text }
 
 pub fn Summary.text(self) -> Text {
+  unsettled = @watches.map(watch => watch.unsettled())
   var lines = @earlier.map(entry => Line {
     folder: entry.version.folder,
     name: entry.version.name,
@@ -27,20 +28,19 @@ pub fn Summary.text(self) -> Text {
     text: entries.line(version, outcome),
   })
 
-  for watch in @watches {
+  for at, watch in @watches {
     folder = watch.folder
     if watch.is_lost() {
       lines.push(Line { folder, name: "", text: "{folder}/ lost\n" })
     }
 
-    for name, sighting in watch.unsettled() {
+    for name, sighting in unsettled[at] {
       lines.push(Line { folder, name, text: "{folder}/{name} - {sighting} unsettled\n" })
     }
   }
 
-  // The sort is stable, so a file's versions stay in order, between its earlier and unsettled
-  // lines.
-  lines.sort_by(line => (line.folder[..], line.name[..]))
+  // The sort is stable, so a file's lines stay in the order that they were made above.
+  lines.sort_by(line => (line.folder, line.name))
 
   var text = ""
   for line in lines { text.add(line.text) }
