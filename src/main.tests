@@ -495,3 +495,31 @@ test "a signal while the ledger opens isn't lost, and hides no refusal" with sce
     expect process.wait_for_exit(1s) == exit_code and process.stdout() == list
   })
 }
+
+test "whatever fails in one run, the next reads the ledger and finishes the work" with scenarios {
+  set_time_limit(120s)
+  whole = "w/p 7 5:1 stopped\n"
+  with_scenario(two_reports, () => {
+    write_file("l", whole + "w/q 1 6:1 published Kim 60")
+    _ = simulate(except: [:power_loss], () => run_command("--ledger l s.txt"))
+    expect run_command("--ledger l s.txt").exit_code == 0
+    expect run_command("--ledger l s.txt").stdout.ends_with("total 0 published 0\n")
+
+    after = read_file("l") else panic("a ledger is never removed")
+    expect after.starts_with(whole)
+    expect after.count("published Lee 70\n") == 1 and after.count("published Kim 65\n") == 1
+  })
+}
+
+test "two runs at once never both ingest a report" with scenarios {
+  set_time_limit(120s)
+  with_scenario(two_reports, () => {
+    runs = simulate(
+      only: [],
+      () => tasks.map_index(2, _ => run_command("--ledger l --deadline 60000 s.txt")),
+    )
+    expect runs.all(run => run.exit_code == 0 or run == refused("ledger busy: l"))
+    expect (read_file("l") else "").lines().sorted()
+      == ["w/p 1 5:1 published Lee 70", "w/q 1 6:1 published Kim 65"]
+  })
+}

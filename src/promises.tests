@@ -1,13 +1,16 @@
-// Tests P4 to P6, and that nothing is left waiting, by recording the watcher's calls and judging
+// Tests P4 to P9, and that nothing is left waiting, by recording the watcher's calls and judging
 // them from outside. Unlike the model, this holds whichever way simultaneous events are taken, so
 // its scenarios are full of them.
 import big { Nat }
+import io
 import sim
+import system { FakeDisk }
 import ./history { History }
+import ./ledger { Ledger }
 import ./outside { Outside }
 import ./player { Player, Replies, Unused }
 import ./reports { Listing, Report, Sighting, Version }
-import ./samples { Sample }
+import ./samples { Past, Sample }
 import ./summary { Summary }
 import ./watcher
 
@@ -66,9 +69,13 @@ Recorder is Outside {
 }
 
 fn record(sample: Sample) -> (Summary, List<Event>) {
+  record_with(sample, Frozen.of(History()), none)
+}
+
+fn record_with(sample: Sample, past: Frozen<History>, kept: Ledger?) -> (Summary, List<Event>) {
   with Replies = Unused { scenario: sample.scenario }, Outside = Player {}, Events = EventList {} {
     summary = with Outside = Recorder {} {
-      watcher.run(sample.scenario.scans.keys(), sample.settings, Frozen.of(History()))
+      watcher.run(sample.scenario.scans.keys(), sample.settings, past, kept)
     }
 
     (summary, Events.all())
@@ -214,4 +221,49 @@ test "the promises hold however tasks are ordered and delayed" (seed: Int) {
   sample = samples.make(seed, grain: 100)
   (summary, events) = simulate(only: [], () => record(sample))
   expect_promises(sample, summary, events)
+}
+
+// P7. Before a remembered file is parsed or published, some scan has shown it changed or gone.
+fn expect_remembered_files_are_left_alone(events: [Event], past: [Past]) {
+  for at, event in events {
+    (:parse_began(version) | :publish_began(version)) = event else continue
+    lines = past.filter(line => line.folder == version.folder and line.name == version.name)
+    highest = lines.max_by(line => line.number) else continue
+    if highest.outcome.starts_with("published") or highest.outcome == "rejected" {
+      expect events[..at].any(earlier => {
+        earlier is :listed(folder, listing)
+          and folder == version.folder
+          and listing.get(version.name) != highest.sighting
+      })
+    }
+  }
+}
+
+// P8 and P9.
+fn expect_ledger_gains_the_list(before: Str, after: Str, summary: Summary) {
+  list = summary.text()
+  accepted = list.lines().filter(line => {
+    line.contains(":") and not line.contains(" earlier ") and not line.ends_with(" unsettled")
+  })
+
+  expect after.starts_with(before) and (after.is_empty() or after.ends_with("\n"))
+  expect after[before.size..].lines().sorted() == accepted.sorted()
+  expect accepted.size == summary.outcomes.size
+  numbers = after.lines().map(line => line.words().list().first_items(2).join(" "))
+  expect Set.of(numbers).size == numbers.size
+}
+
+test "the ledger's promises hold however tasks are ordered and delayed" (seed: Int)
+    with Fs, Disk, FileInfo, FileControl = FakeDisk.new() {
+  set_time_limit(120s)
+  (sample, past) = (samples.make(seed, grain: 100), samples.make_past(seed))
+  before = samples.ledger_text(past)
+  Fs.files["l"] = copy "{before}a/r 1".bytes
+  :opened(kept, history) = ledger.open("l") else panic("the ledger is sound")
+  held: Ledger? = take kept
+  (summary, events) = simulate(only: [], () => record_with(sample, history, held))
+  expect_ledger_gains_the_list(before, io.read_text("l"), summary)
+  expect_remembered_files_are_left_alone(events, past)
+  expect_running_is_limited(events, sample.settings.workers)
+  expect_list_matches_calls(events, summary)
 }
