@@ -12,6 +12,11 @@ pub fn History.new() -> History { History { folders: Map() } }
 
 // All of a ledger but a last line that has no LF.
 pub fn complete_lines(contents: [u8]) -> [u8] {
+  // No complete line is left out (P9), and nothing of another is kept.
+  claim result.size <= contents.size and result == contents[..result.size]
+  claim every at in result.size..contents.size { contents[at] != '\n' }
+  claim result.is_empty() or result.last() == '\n'
+
   if contents.find_last('\n') is some(at) { contents[..at + 1] } else { contents[..0] }
 }
 
@@ -33,6 +38,17 @@ pub fn read(contents: [u8]) -> History {
 }
 
 fn History.add(edit self, take entry: Entry) {
+  // The entry becomes its file's highest exactly if its number is higher, and nothing else changes.
+  claim every folder: Text, name: Text {
+    if folder == entry.version.folder
+        and name == entry.version.name
+        and entry.version.number.value() > (old self).highest_value(folder, name) {
+      @highest(folder, name) == entry
+    } else {
+      @highest(folder, name) == (old self).highest(folder, name)
+    }
+  }
+
   version = entry.version
   if version.number.compare(@highest_number(version.folder, version.name)) > 0 {
     @folders.get_or_insert(version.folder, Map())[version.name] = entry
@@ -45,6 +61,8 @@ pub fn History.highest(self, folder: Str, name: Str) -> read Entry? {
 
 // This is 0 for a file that has no line.
 pub fn History.highest_number(self, folder: Str, name: Str) -> Nat {
+  claim result.value() == @highest_value(folder, name)
+
   if @highest(folder, name) is some(entry) { entry.version.number } else { Nat.zero() }
 }
 
@@ -54,6 +72,15 @@ pub spec fn History.highest_value(self, folder: Str, name: Str) -> Int {
 
 // The folder's remembered files, as they were when they were ingested.
 pub fn History.remembered(self, folder: Str) -> Listing {
+  claim every name: Text {
+    result.get(name)
+      == if @highest(folder, name) is some(entry) and entry.outcome is :published(_) | :rejected {
+        entry.version.sighting
+      } else {
+        none
+      }
+  }
+
   var listing = Listing()
   files = @folders.get(folder) else return listing
   for name, entry in files {

@@ -12,6 +12,13 @@ pub type Opening = opened(Ledger, Frozen<History>) | refused(Refusal) | canceled
 
 // Creates the file if it's absent. A refusal leaves it as it was.
 pub fn open(path: Path) -> Opening {
+  // Only a ledger that's been read without fault is cut, and only past its last complete line (P9).
+  claim before io.File.resize(_, size) {
+    last io.File.read_all returned contents
+      and history.read(contents) returned _
+      and size == history.complete_lines(contents).size
+  }
+
   {
     file = cores.without_blocking(() => open_locked(path))
     contents = cores.without_blocking(() => file.read_all())

@@ -16,6 +16,9 @@ import ./summary { Summary }
 import ./watcher { Settings }
 
 fn main() -> u8 {
+  // The limits allow an edit to any file that's named, so this keeps edits to the ledger's code.
+  claim never uses files except [files.read, ledger.open, Ledger.add]
+
   chosen = options.read(Env.args()) catch e { return report(2, e.message()) }
   contents = io.read("{chosen.scenario}") catch _ {
     return report(2, "unreadable: {chosen.scenario}")

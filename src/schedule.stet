@@ -45,6 +45,13 @@ pub type Schedule {
       or @running.get(record.file)?.id == VersionId(at)
   }
 
+  // The versions that have outcomes are in `ended`, once each, and no others are (P8).
+  claim every at, record in @records { @ended.has(VersionId(at)) == (record.outcome is not none) }
+  claim every id in @ended { 0 <= Int(id) < @records.size }
+  claim every later in 0..@ended.size {
+    every at in 0..later { @ended[at] != @ended[later] }
+  }
+
   // A FileId stands for one folder and name, whose newest version is `latest`.
   claim every at, record in @records {
     @files.get(key_of(record.version)) is some(file)
@@ -87,6 +94,10 @@ pub type Schedule {
   claim every method {
     @workers == old @workers and @tries == old @tries and (@was_stopped or not old @was_stopped)
   }
+  claim every method { identical(@history, old @history) }
+  claim every method {
+    @ended.size >= old @ended.size and every at, id in old @ended { @ended[at] == id }
+  }
   claim every method {
     @records.size >= old @records.size and every at, before in old @records {
       @records[at].version == before.version and may_follow((old self).state(at), @state(at))
@@ -94,7 +105,7 @@ pub type Schedule {
   }
 
 pub fn Schedule.new(workers: Workers, tries: Tries, take history: Frozen<History>) -> Schedule {
-  claim result.workers == workers and result.tries == tries
+  claim result.workers == workers and result.tries == tries and identical(result.history, history)
   claim result.records.is_empty() and not result.was_stopped
 
   Schedule { workers, tries, history, queue: Queue.new() }
@@ -117,6 +128,8 @@ pub fn Schedule.apply(edit self, folder: Str, changes: [Change]) {
 
   for done, change in changes {
     invariant not @was_stopped and @workers == old @workers and @tries == old @tries
+    invariant identical(@history, old @history)
+    invariant @ended.size >= old @ended.size and every at, id in old @ended { @ended[at] == id }
     invariant @records.size == old @records.size + acceptances(changes[..done]).size
     invariant every at in (old @records.size)..@records.size {
       @is_new(at, folder, acceptances(changes[..done])[at - old @records.size], changes[..done])
@@ -218,6 +231,16 @@ pub fn Schedule.stop(edit self) {
   @was_stopped = true
   while @queue.pop_first() is some(waiting) {
     invariant @records.size == old @records.size and @queue.is_valid()
+    invariant @ended.size >= old @ended.size and every at, id in old @ended { @ended[at] == id }
+    invariant every at, record in @records {
+      @ended.has(VersionId(at)) == (record.outcome is not none)
+    }
+
+    invariant every id in @ended { 0 <= Int(id) < @records.size }
+    invariant every later in 0..@ended.size {
+      every at in 0..later { @ended[at] != @ended[later] }
+    }
+
     invariant every entry in @queue.entries() { (old @queue).has(entry.key) }
     invariant every at, before in old @records {
       @records[at]
@@ -345,6 +368,13 @@ pub fn Schedule.ended_count(self) -> Int { @ended.size }
 
 // The versions that got their outcomes after the first `count` did, in that order.
 pub fn Schedule.ended_after(self, count: Int) -> List<Entry> {
+  claim result.size == @ended.size - count
+  claim every at, entry in result {
+    @records.get(Int(@ended[count + at])) is some(record)
+      and entry.version == record.version
+      and record.outcome == entry.outcome
+  }
+
   @ended[count..].map(id => {
     record = @records[Int(id)]
     Entry { version: record.version, outcome: record.outcome else panic("it has ended") }

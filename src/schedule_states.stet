@@ -132,3 +132,17 @@ proof fn latest_number_counts_all(schedule: Schedule, key: (Text, Text)) {
       0
     }
 }
+
+// P9. A version's number is above all of its file's in the ledger, and no other version has it.
+pub proof fn numbers_are_never_reused(schedule: Schedule, first: Size, second: Size) {
+  require first <= second < schedule.records.size
+
+  spec a = schedule.records[first].version
+  spec b = schedule.records[second].version
+  claim a.number.value() > schedule.history.highest_value(a.folder, a.name)
+  claim if first < second and key_of(a) == key_of(b) { a.number.value() < b.number.value() }
+
+  spec records = schedule.records
+  prove records[..second] == records[..first] + records[first..second]
+  prove if first < second { count_of_file(records[first..second], key_of(a)) >= 1 }
+}

@@ -22,6 +22,26 @@ fn Progress.lost_because(self) -> Text? { @loss }
 
 // Runs until it's canceled or a write fails. A line after that could join one that was cut short.
 fn keep_ledger(ledger: Ledger) {
+  // It asks for the outcomes from just where it left off, and writes each batch once (P8).
+  claim before Versions.ended_after(count) {
+    Ledger.add.calls.size == Versions.ended_after.calls.size
+      and if last Versions.ended_after(previous) returned ended {
+        count == previous + ended.size
+      } else {
+        count == 0
+      }
+  }
+
+  claim before Ledger.add(_, lines) {
+    Ledger.add.calls.size + 1 == Versions.ended_after.calls.size
+      and last Versions.ended_after returned ended
+      and lines == entries.lines(ended)
+  }
+
+  // A failed write is the last, and stops the run (R19).
+  claim before Ledger.add(_, _) { not Ledger.add failed _ }
+  claim after Ledger.add(_, _) failed _ { Versions.stop called and Writing.give_up called }
+
   var lines_added = 0
   while work_changed.wait_until(() => Versions.ended_count() > lines_added) {
     ended = Versions.ended_after(lines_added)

@@ -61,6 +61,15 @@ pub fn Watch.record_listing(edit self, listing: Listing) -> List<Change> {
 
   claim @failures_in_a_row == 0 and @folder == old @folder
 
+  // Only the first successful scan says which remembered files are listed (R18).
+  claim if old @found_unchanged is not none { @found_unchanged == old @found_unchanged }
+  claim if old @found_unchanged is none {
+    @found_unchanged is some(found) and every name: Text {
+      found.has(name)
+        == (listing.has(name) and listing.get(name) == (old self).run_of(name).sighting)
+    }
+  }
+
   if @found_unchanged is none { @found_unchanged = @unchanged_in(listing) }
   previous = replace(edit @runs, Map())
   @failures_in_a_row = 0
@@ -109,6 +118,7 @@ fn Watch.unchanged_in(self, listing: Listing) -> List<Text> {
 pub fn Watch.record_failure(edit self) {
   claim identical(@runs, old @runs) and @folder == old @folder
   claim @failures_in_a_row == old @failures_in_a_row + 1
+    and @found_unchanged == old @found_unchanged
 
   @failures_in_a_row += 1
 }
@@ -131,4 +141,15 @@ pub fn Watch.unsettled(self) -> Listing {
   }
 
   files
+}
+
+// P7. A scan that shows an accepted or remembered file unchanged asks nothing of it, and leaves its
+// run as it was. So the same holds for any number of such scans.
+pub proof fn unchanged_file_is_not_ingested(watch: Watch, name: Str, listing: Listing) {
+  require listing.has(name)
+  require watch.run_of(name) == Run { sighting: listing.get(name), is_accepted: true }
+  claim watch.verdict(name, listing).run == watch.run_of(name)
+  claim every change: Change {
+    change.file_name() != name or not watch.calls_for(change, listing)
+  }
 }
