@@ -144,5 +144,4 @@ pub proof fn numbers_are_never_reused(schedule: Schedule, first: Size, second: S
 
   spec records = schedule.records
   prove records[..second] == records[..first] + records[first..second]
-  prove if first < second { count_of_file(records[first..second], key_of(a)) >= 1 }
 }
