@@ -8,7 +8,7 @@ SPEC.md has the full rules, and NOTES.md has the choices that it left open.
 ## Running it
 `stet build` writes the program to tmp/main.
 
-    tmp/main [--interval MS] [--workers N] [--tries N] [--deadline MS] SCENARIO
+    tmp/main [--interval MS] [--workers N] [--tries N] [--deadline MS] [--ledger FILE] SCENARIO
 
 Here a scout uploads a new copy while the first is being parsed:
 
@@ -29,13 +29,22 @@ It prints:
     total 2 published 1
 
 Ctrl-C or SIGTERM stops it early, and it still prints the list. It exits with 1 if a folder was lost
-or a version went wrong, and with 2 for a mistake in the command line or the scenario.
+or a version went wrong, with 2 for a mistake in the command line or the scenario or a ledger that
+can't be used, and with 3 if the list or the ledger couldn't be written.
+
+With `--ledger FILE`, each version's line is added to FILE as it ends, and the next run goes on from
+there. A report that was published or rejected is left alone while it's unchanged, other work is
+tried again, and numbers keep counting up. One run at a time may use a ledger. It survives a kill,
+but a power cut may lose its newest lines.
 
 ## How it's laid out
 - **Decisions:** `sightings`, `picking` and `steps` in src/ are the spec's three pure functions.
 - **State:** `watches` remembers one folder, `schedule` follows every version, and `summary` writes
   the list. None of them waits.
-- **Tasks:** `watcher` makes the calls, and reaches the world only through the port in `outside`.
+- **Tasks:** `watcher` makes the calls, and reaches folders and services only through the port in
+  `outside`.
+- **The ledger:** `entries` writes and reads a line, and `history` says what the lines add up to.
+  `ledger` holds the file, and a task in `watcher_ledger` adds to it.
 - **The outside:** `scenario` reads the file and `player` acts it out. To use real folders and
   services, provide the port in `main` with something else. `signals` wraps whichever provides it.
 
@@ -81,6 +90,22 @@ or a version went wrong, and with 2 for a mistake in the command line or the sce
   cleared it, with the report that was cleared. It tells the schedule the answer to each call, and
   makes no call after the outcome. Nothing else in the watcher publishes.
 
+**The ledger**
+- A line replaces its file's highest exactly if its number is higher. The remembered files are
+  exactly those whose highest line is `published` or `rejected`.
+- **P7:** A watch begins with its remembered files accepted, and a scan that shows one unchanged
+  neither accepts nor cancels it. The files to list as `earlier` are those that the first successful
+  scan shows unchanged.
+- **P8:** The schedule lists each version that has ended once, with its outcome. The ledger's task
+  asks for that list from just where it left off, and writes each part once. After a failed write it
+  stops the schedule, and writes nothing more.
+- **P9:** A new version's number is above its file's highest in the ledger, and no other version of
+  that file in the run has it. Opening a ledger cuts it only after it's been read without fault, and
+  only past the last LF that was read. Nothing outside `ledger` changes a file.
+
+Reading a ledger's lines and refusing bad ones, passing the history to each watch, a line's text,
+that it lands at the file's end before the run is over, and the lock are only tested.
+
 **Where the proofs stop.** They say nothing of time or of waking tasks. So it's only tested that
 every folder is watched, with one watch that ends when it should, that a stop or a signal is heard,
 that a free worker asks for work at once and runs what it's given, that a canceled parse is given up
@@ -96,13 +121,17 @@ the exit code are only tested too. Nor is it proved that the program ends, or ne
 - The whole list and the running time are compared with a plain model of R1 to R12, on several
   hundred generated scenarios (src/model.tests). They have deadlines of up to five seconds, answers
   just before, at and after the deadline, and sightings with no parse or publish line.
+- **P7 to P9** are checked on generated scenarios and ledgers in many task orders, and the model is
+  compared from generated ledgers too. Simulated runs meet kills, a full, failing or hung disk, and
+  a second run on the same ledger.
 - The options and their limits, the scenario's grammar, the exit codes and the spec's examples have
   plain tests.
 - Scripts in test/ try the built program with real signals as it reads, watches and prints, with
-  200,000 folders at once and with 200,000 files.
+  200,000 folders at once and with 200,000 files. They try a ledger with a real lock, a kill and a
+  failed write, and with 200,000 files.
 
 ## What's checked at run time
-The program can read only the files and folders that its command line names. It panics rather than
+The program can use only the files and folders that its command line names. It panics rather than
 list a version that has no outcome, take in a scan's changes after a stop, or accept a version while
 the file's last one is still queued or parsing. The proofs about a stop and a cancel rely on those
 last two.
