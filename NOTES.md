@@ -1,11 +1,7 @@
 # Notes
 
 ## Open questions
-- **Must the ledger survive a power cut?** R14 speaks of a killed run, and a sync for each line would
-  make a large run take minutes. So here it's never synced, and a power cut, or a network disk that
-  reports a failed write late, can lose its newest lines. Those reports would be ingested again.
-- **How long may a stop wait for the ledger's disk?** P6 allows "ordinary overhead". Here a write
-  that's still unanswered two seconds after a stop, or after it began if that's later, has failed.
+None.
 
 ## Rules that must always hold
 1. A report is ingested only once it has stopped changing, and an unchanged report only once in a run.
@@ -22,11 +18,17 @@
     the same as its line in the list.
 11. A complete ledger line is never changed or lost, and the ledger never gets one number twice for
     a file.
+12. A failed parse or publish call is never repeated sooner than the retry wait.
+13. Without `--retry-wait`, or with 0, a failed call is repeated at once, and no answer depends on the
+    option.
 
 ## Other rules
 - A version that's canceled twice keeps the first reason, so one that's withdrawn just before a stop
   is `withdrawn`.
 - A parse call that's canceled or times out still uses up its line of the scenario.
+- A try that's called off during its retry wait uses up no line of the scenario.
+- A retry wait belongs to one version. The file's next version doesn't inherit what's left of it,
+  even with the same SIZE:STAMP.
 - In a message, an argument's invalid bytes, direction marks and control characters other than a tab
   are escaped, which keeps it to one line.
 - If the list can't be written, standard error gets `output lost: REASON` and the exit code is 3. If
