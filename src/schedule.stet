@@ -263,7 +263,7 @@ pub fn Schedule.stop(edit self) {
 pub fn Schedule.is_stopped(self) -> Bool { @was_stopped }
 
 // Starts the next version, if one may start. The caller makes its calls, and passes each result to
-// `record_call` until that gives an outcome.
+// `record_call` until that gives an outcome, or `end_if_marked` ends it before a repeat.
 pub fn Schedule.start_next(edit self) -> Job? {
   claim if result is some(job) { not (old @running).has(job.file) and @running.has(job.file) }
 
@@ -300,7 +300,7 @@ pub fn Schedule.start_next(edit self) -> Job? {
   Job { file, version: @records[Int(id)].version }
 }
 
-// True once a running version should give up its parse call.
+// True once a running version should give up its parse call, or its wait to try again.
 pub fn Schedule.is_marked(self, file: FileId) -> Bool {
   claim if @state(@running_at(file)) is :canceled(_) { result }
   claim if @state(@running_at(file)) is :parsing(_) { not result }
@@ -347,14 +347,26 @@ pub fn Schedule.record_call(edit self, file: FileId, answer: CallResult) -> Step
   match step {
     :again => {}
     :publish(_) => progress = Progress { id: progress.id, phase: :publish }
-    :end(outcome) => {
-      @records[Int(progress.id)].outcome = outcome
-      @ended.push(progress.id)
-      @running.swap_remove(file)
-    }
+    :end(outcome) => @end_running(file, outcome)
   }
 
   step
+}
+
+// Ends a version that was marked while it waited to try again (R21), and returns whether it did.
+pub fn Schedule.end_if_marked(edit self, file: FileId) -> Bool {
+  progress = @running.get(file) else panic("a job runs until its outcome")
+  outcome = progress.mark.outcome() else return false
+
+  // Only a stop marks a publishing version, whose failed call may have taken effect.
+  @end_running(file, if progress.phase is :publish { :unpublished } else { outcome })
+  true
+}
+
+fn Schedule.end_running(edit self, file: FileId, take outcome: Outcome) {
+  progress = @running.swap_remove(file) else panic("a job runs until its outcome")
+  @records[Int(progress.id)].outcome = outcome
+  @ended.push(progress.id)
 }
 
 // True if every version so far has an outcome.

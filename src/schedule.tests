@@ -72,6 +72,34 @@ test "a stop ends what's queued or parsing, and a publish gets no further try" {
   expect schedule.outcomes().map(pair => pair.1) == [:unpublished, :stopped, :stopped]
 }
 
+test "a version that's canceled between two parse calls ends, and frees its place" {
+  (reason, outcome) =
+    each((CancelReason.replaced, Outcome.replaced), (CancelReason.withdrawn, Outcome.withdrawn))
+  var schedule = schedule_with(["a", "b"], 1)
+  a = schedule.start("a")
+  expect schedule.record_call(a, :failure) == :again
+  expect not schedule.end_if_marked(a) and schedule.start_next() is none
+  schedule.apply("east", [:cancel("a", reason)])
+  expect schedule.end_if_marked(a)
+  expect schedule.ended_after(0).map(entry => entry.outcome) == [outcome]
+  _ = schedule.start("b")
+}
+
+test "between two publish calls, only a stop ends a version" {
+  var schedule = schedule_with(["a", "b"], 2)
+  (a, b) = (schedule.start("a"), schedule.start("b"))
+  _ = schedule.record_call(a, :ok(ruiz))
+  for file in [a, b] { expect schedule.record_call(file, :failure) == :again }
+  schedule.apply("east", [:cancel("a", :replaced)])
+  expect not schedule.is_marked(a) and not schedule.end_if_marked(a)
+  schedule.stop()
+  for file in [a, b] {
+    expect schedule.is_marked(file) and schedule.end_if_marked(file)
+  }
+
+  expect schedule.outcomes().map(pair => pair.1) == [:unpublished, :stopped]
+}
+
 test "a cancel reaches neither a namesake in another folder nor the file's publishing version" {
   var schedule = schedule_with(["a"], 2)
   east = schedule.start("a")
