@@ -19,6 +19,7 @@ pub data Settings {
   workers: Workers = 2,
   tries: Tries = 2,
   deadline: Duration = 1s,
+  retry_wait: Duration = 0s,
 }
 
 shared port Versions = Schedule {
@@ -28,6 +29,7 @@ shared port Versions = Schedule {
   start_next,
   is_marked,
   record_call,
+  end_if_marked,
   is_idle,
   ended_count,
   ended_after,
@@ -56,7 +58,7 @@ pub fn run(
       () => watch_all(folders, settings, history),
       () => {
         _ = tasks.all(
-          () => tasks.each_index(settings.workers, _ => work(settings.deadline)),
+          () => tasks.each_index(settings.workers, _ => work(settings)),
           () => if ledger is some(kept) { keep_ledger(kept) },
         )
       },
@@ -172,12 +174,12 @@ fn announce_changes() {
 }
 
 // Runs one version after another, until it's canceled.
-fn work(deadline: Duration) {
+fn work(settings: Settings) {
   // It runs the very version that the Schedule started.
   claim before run_to_outcome(job, _) { last Versions.start_next returned some(job) }
 
   while work_changed.wait_for_item(() => Versions.start_next()) is :ok(job) {
-    run_to_outcome(job, deadline)
+    run_to_outcome(job, settings)
     work_changed.wake_all()
 
     // Or a kill could lose any number of finished versions, and they'd go on after a failed write.
@@ -185,7 +187,7 @@ fn work(deadline: Duration) {
   }
 }
 
-fn run_to_outcome(job: Job, deadline: Duration) {
+fn run_to_outcome(job: Job, settings: Settings) {
   // Only this job's version is published, and only with the report that the Schedule cleared.
   claim before Outside.publish(version, report) {
     version == job.version and Versions.record_call(job.file, _) returned :publish(report)
@@ -216,15 +218,25 @@ fn run_to_outcome(job: Job, deadline: Duration) {
     invariant (cleared is not none) == (Versions.record_call returned :publish(_))
 
     answer = match cleared {
-      none => parse(job, deadline)
-      some(report) => publish(job, report, deadline)
+      none => parse(job, settings.deadline)
+      some(report) => publish(job, report, settings.deadline)
     }
 
     match Versions.record_call(job.file, answer) {
-      :again => {}
+      :again => {
+        wait_to_retry(job, settings.retry_wait)
+        if Versions.end_if_marked(job.file) { return }
+      }
       :publish(report) => cleared = report
       :end(_) => return
     }
+  }
+}
+
+// Only a mark cuts the wait short (R21). With no wait, no other task gets a turn before the repeat.
+fn wait_to_retry(job: Job, wait: Duration) {
+  if wait > 0s {
+    _ = marks_changed.wait_until(wait, () => Versions.is_marked(job.file))
   }
 }
 

@@ -106,6 +106,110 @@ test "each try has a whole deadline, and follows the last at once" {
   ) == ["a/r 1 1:1 unpublished", "total 1 published 0", "took 5309"]
 }
 
+test "each repeat follows its failure by the retry wait, which takes no deadline and no try" {
+  wait = each(1, 999, 1000, 3_600_000)
+  expect play(
+    [
+      "scan a 0 ok r=1:1",
+      "scan a 0 ok r=1:1",
+      "parse a r 1:1 0 silent",
+      "parse a r 1:1 10 fail",
+      "parse a r 1:1 999 ok Ito 45",
+      "publish a r 1:1 20 fail",
+      "publish a r 1:1 1000 ok",
+      "publish a r 1:1 999 ok",
+    ],
+    Settings { tries: 3, retry_wait: Duration.from_ms(wait) },
+  ) == ["a/r 1 1:1 published Ito 45", "total 1 published 1", "took {4328 + 4 * wait}"]
+}
+
+test "there's no retry wait before a first call, after a last try or a rejection, or for a scan" {
+  expect play(
+    [
+      "scan a 0 fail",
+      "scan a 0 ok r=1:1 s=1:1 t=1:1 u=1:1",
+      "scan a 0 ok r=1:1 s=1:1 t=1:1 u=1:1",
+      "parse a r 1:1 0 bad",
+      "parse a s 1:1 0 ok Diaz 57",
+      "parse a u 1:1 0 ok Ito 45",
+      "publish a u 1:1 0 fail",
+    ],
+    Settings { workers: 1, retry_wait: 1h },
+  )
+    == [
+      "a/r 1 1:1 rejected",
+      "a/s 1 1:1 rejected",
+      "a/t 1 1:1 failed",
+      "a/u 1 1:1 unpublished",
+      "total 4 published 0",
+      "took {(600ms + 2h).ms()}",
+    ]
+}
+
+test "a cancel ends a wait to parse at once, and the try that's called off uses no line" {
+  (shown, outcome) = each(("", "withdrawn"), (" r=2:2", "replaced"))
+  expect play(
+    [
+      "scan a 0 ok r=1:1",
+      "scan a 0 ok r=1:1",
+      "scan a 0 ok{shown}",
+      "scan a 0 ok r=1:1",
+      "scan a 0 ok r=1:1",
+      "parse a r 1:1 0 fail",
+      "parse a r 1:1 0 ok Ito 45",
+      "parse a r 1:1 0 bad",
+    ],
+    Settings { workers: 1, retry_wait: 1h },
+  ) == ["a/r 1 1:1 {outcome}", "a/r 2 1:1 published Ito 45", "total 2 published 1", "took 1500"]
+}
+
+test "a change doesn't shorten a wait to publish, and the file's next version stays behind it" {
+  expect play(
+    [
+      "scan a 0 ok r=1:1",
+      "scan a 0 ok r=1:1",
+      "scan a 0 ok r=2:2",
+      "scan a 0 ok r=2:2",
+      "parse a r 1:1 0 ok Ruiz 55",
+      "publish a r 1:1 0 fail",
+      "publish a r 1:1 0 ok",
+      "parse a r 2:2 500 ok Ruiz 60",
+    ],
+    Settings { retry_wait: 5s },
+  )
+    == [
+      "a/r 1 1:1 published Ruiz 55",
+      "a/r 2 2:2 published Ruiz 60",
+      "total 2 published 2",
+      "took 5800",
+    ]
+}
+
+test "a stop ends every retry wait at once, and none begins after it" {
+  expect play(
+    [
+      "scan a 0 ok r=1:1 s=1:1 t=1:1",
+      "scan a 0 ok r=1:1 s=1:1 t=1:1",
+      "parse a r 1:1 0 fail",
+      "parse a r 1:1 0 ok Ito 45",
+      "parse a s 1:1 0 ok Kim 50",
+      "publish a s 1:1 0 fail",
+      "publish a s 1:1 0 ok",
+      "parse a t 1:1 0 ok Lee 55",
+      "publish a t 1:1 500 fail",
+      "stop 700",
+    ],
+    Settings { workers: 3, retry_wait: 1h },
+  )
+    == [
+      "a/r 1 1:1 stopped",
+      "a/s 1 1:1 unpublished",
+      "a/t 1 1:1 unpublished",
+      "total 3 published 0",
+      "took 800",
+    ]
+}
+
 test "a stop abandons scans and waits, and an abandoned scan isn't a third failure" {
   expect play([
     "scan a 0 fail",
