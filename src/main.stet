@@ -1,4 +1,5 @@
-// scoutwatch [--interval MS] [--workers N] [--tries N] [--deadline MS] [--ledger FILE] SCENARIO
+// scoutwatch [--interval MS] [--workers N] [--tries N] [--deadline MS] [--retry-wait MS]
+//   [--ledger FILE] SCENARIO
 //
 // Watches the scenario's folders until they end, and lists what became of each report.
 import io

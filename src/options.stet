@@ -12,7 +12,14 @@ pub type UsageError = bad_option(Text) | missing_value(Text) | missing_scenario
 
 type Deadline = Int where 1 <= it <= 3_600_000
 
-type Option = interval | workers | tries | deadline | ledger
+table Option | flag: Str {
+  interval   | "--interval"
+  workers    | "--workers"
+  tries      | "--tries"
+  deadline   | "--deadline"
+  retry_wait | "--retry-wait"
+  ledger     | "--ledger"
+}
 
 pub fn read(arguments: [Setting]) -> Options {
   var settings = Settings {}, ledger: Setting? = none, at = 0
@@ -33,7 +40,9 @@ pub fn read(arguments: [Setting]) -> Options {
 
 fn is_option(argument: Str) -> Bool { argument.starts_with("-") and argument != "-" }
 
-fn find_option(argument: Str) -> Option? { Option.from_name(try argument.strip_prefix("--")) }
+fn find_option(argument: Str) -> Option? {
+  Option.all.first_where(option => option.flag == argument)
+}
 
 // Returns none if the value isn't one that the option allows.
 fn with_option(settings: Settings, option: Option, value: Str) -> Settings? {
@@ -43,6 +52,7 @@ fn with_option(settings: Settings, option: Option, value: Str) -> Settings? {
     :workers => Settings { ..settings, workers: try Workers.of(try number) }
     :tries => Settings { ..settings, tries: try Tries.of(try number) }
     :deadline => Settings { ..settings, deadline: Duration.from_ms(try Deadline.of(try number)) }
+    :retry_wait => Settings { ..settings, retry_wait: Duration.from_ms(try Millis.of(try number)) }
     :ledger => if value.is_empty() { none } else { settings }
   }
 }

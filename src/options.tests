@@ -6,16 +6,17 @@ fn refusal(line: Str) -> Text {
 }
 
 test "each option has its default" {
-  expect read_line("s").settings == Settings { interval: 300ms, workers: 2, tries: 2, deadline: 1s }
+  expect read_line("s").settings
+    == Settings { interval: 300ms, workers: 2, tries: 2, deadline: 1s, retry_wait: 0s }
 }
 
 test "the ends of each range are allowed, and a repeated option takes its last value" {
-  lowest = "--interval 0 --workers 1 --tries 1 --deadline 1"
-  highest = "--interval 3600000 --workers 64 --tries 10 --deadline 3600000"
+  lowest = "--interval 0 --workers 1 --tries 1 --deadline 1 --retry-wait 0"
+  highest = "--interval 3600000 --workers 64 --tries 10 --deadline 3600000 --retry-wait 3600000"
   expect read_line("{highest} {lowest} s").settings
-    == Settings { interval: 0ms, workers: 1, tries: 1, deadline: 1ms }
+    == Settings { interval: 0ms, workers: 1, tries: 1, deadline: 1ms, retry_wait: 0ms }
   expect read_line("{lowest} {highest} s").settings
-    == Settings { interval: 1h, workers: 64, tries: 10, deadline: 1h }
+    == Settings { interval: 1h, workers: 64, tries: 10, deadline: 1h, retry_wait: 1h }
 }
 
 test "a value out of range is refused, even if a later one would replace it" {
@@ -26,6 +27,13 @@ test "a value out of range is refused, even if a later one would replace it" {
   expect refusal("--workers 65 s") == "bad option: --workers"
   expect refusal("--tries 11 s") == "bad option: --tries"
   expect refusal("--deadline 3600001 s") == "bad option: --deadline"
+}
+
+test "the retry wait is refused like the other numbers, and has one spelling" {
+  value = each("3600001", "-1", "00", "01", "+1", "1s", "--tries")
+  expect refusal("--retry-wait {value} --retry-wait 1 s") == "bad option: --retry-wait"
+  expect refusal("--retry-wait") == "missing value: --retry-wait"
+  expect refusal("--retry_wait 1 s") == "bad option: --retry_wait"
 }
 
 test "a dash alone is a scenario's name" { expect "{read_line("--tries 1 -").scenario}" == "-" }
