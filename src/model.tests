@@ -1,6 +1,6 @@
-// A slow, plain version of R1 to R12 and R16 to R18, written from the spec. It has no tasks: it
-// reads a scenario's delays ahead, and jumps from each event to the next. It calls none of the
-// watcher's code.
+// A slow, plain version of R1 to R12, R16 to R18, R20 and R21, written from the spec. It has no
+// tasks: it reads a scenario's delays ahead, and jumps from each event to the next. It calls none
+// of the watcher's code.
 import ./outside { Outside }
 import ./reports { Listing }
 import ./samples { Past }
@@ -17,9 +17,16 @@ type Folder {
   first_shown: Listing? = none,
 }
 
-type State = queued | parsing(Outside.parse) | publishing(Text, Outside.publish) | done(Text)
+type State =
+  | queued
+  | parsing(Outside.parse)
+  | waiting_to_parse
+  | publishing(Text, Outside.publish)
+  | waiting_to_publish(Text)
+  | done(Text)
+
 type Version { subject: Subject, state: State = :queued, calls: Int = 0, due: Duration = 0s }
-type Event = scan_ends(Int) | call_ends(Int) | stop
+type Event = scan_ends(Int) | call_or_wait_ends(Int) | stop
 
 // The rare turns that a run can take, so that a test can tell whether its scenarios reach them.
 pub type Turn =
@@ -29,6 +36,10 @@ pub type Turn =
   | late_scan_loses_folder
   | no_parse_line
   | no_publish_line
+  | parse_wait_canceled
+  | publish_wait_outlasts_change
+  | parse_wait_stopped
+  | publish_wait_stopped
 
 // The lines are the final list, and then how long the run takes.
 pub data Prediction { lines: List<Text>, turns: Set<Turn> }
@@ -70,7 +81,7 @@ pub fn predict(scenario: Scenario, settings: Settings, past: [Past] = []) -> Pre
     model.now = events[0].0
     match events[0].1 {
       :scan_ends(at) => model.end_scan(at)
-      :call_ends(at) => model.end_call(at)
+      :call_or_wait_ends(at) => model.end_call_or_wait(at)
       :stop => model.stop()
     }
 
@@ -88,7 +99,7 @@ fn Model.remembered(self, folder: Str, name: Str) -> Past? {
   if line.outcome.starts_with("published") or line.outcome == "rejected" { line } else { none }
 }
 
-fn Version.is_running(self) -> Bool { @state is :parsing(_) | :publishing(_, _) }
+fn Version.is_running(self) -> Bool { @state is not :queued | :done(_) }
 
 fn Version.is_of(self, folder: Str, name: Str) -> Bool {
   @subject.folder == folder and @subject.name == name
@@ -102,7 +113,7 @@ fn Model.coming_events(self) -> List<(Duration, Event)> {
   }
 
   for at, version in @versions {
-    if version.is_running() { events.push((version.due, :call_ends(at))) }
+    if version.is_running() { events.push((version.due, :call_or_wait_ends(at))) }
   }
 
   events.sorted_by(event => event.0)
@@ -148,7 +159,10 @@ fn Model.compare(edit self, at: Int, listing: Listing) {
     if listing.get(name) == before { continue }
     folder.accepted.swap_remove(name)
     for edit version in @versions {
-      if version.is_of(folder.name, name) and version.state is :queued | :parsing(_) {
+      if not version.is_of(folder.name, name) { continue }
+      if version.state is :waiting_to_parse { @turns.add(:parse_wait_canceled) }
+      if version.state is :waiting_to_publish(_) { @turns.add(:publish_wait_outlasts_change) }
+      if version.state is :queued | :parsing(_) | :waiting_to_parse {
         version.state = :done(if listing.has(name) { "replaced" } else { "withdrawn" })
       }
     }
@@ -207,19 +221,27 @@ fn Model.call_publish(edit self, at: Int, calls: Int, report: Str) {
   @versions[at] = Version { subject, state: :publishing(report, answer), calls, due: @now + time }
 }
 
-fn Model.end_call(edit self, at: Int) {
+fn Model.begin_wait(edit self, at: Int, take state: State) {
+  @versions[at].state = state
+  @versions[at].due = @now + @settings.retry_wait
+  if @settings.retry_wait == 0s { @end_call_or_wait(at) }
+}
+
+fn Model.end_call_or_wait(edit self, at: Int) {
   Version { state, calls, .. } = @versions[at]
   may_retry = calls < @settings.tries and not @is_stopped
   match state {
     :parsing(:parsed(report)) if 20 <= report.grade <= 80 and report.grade % 5 == 0 =>
       @call_publish(at, 1, "{report.player} {report.grade}")
     :parsing(:parsed(_) | :bad) => @versions[at].state = :done("rejected")
-    :parsing(_) if may_retry => @call_parse(at, calls + 1)
+    :parsing(_) if may_retry => @begin_wait(at, :waiting_to_parse)
     :parsing(_) => @versions[at].state = :done("failed")
     :publishing(report, :published) => @versions[at].state = :done("published {report}")
-    :publishing(report, _) if may_retry => @call_publish(at, calls + 1, report)
+    :publishing(report, _) if may_retry => @begin_wait(at, :waiting_to_publish(report))
     :publishing(_, _) => @versions[at].state = :done("unpublished")
-    :queued | :done(_) => panic("only a running version has a call")
+    :waiting_to_parse => @call_parse(at, calls + 1)
+    :waiting_to_publish(report) => @call_publish(at, calls + 1, report)
+    :queued | :done(_) => panic("only a running version has a call or a wait")
   }
 }
 
@@ -227,7 +249,18 @@ fn Model.stop(edit self) {
   @is_stopped = true
   for edit folder in @folders { folder.due = none }
   for edit version in @versions {
-    if version.state is :queued | :parsing(_) { version.state = :done("stopped") }
+    match version.state {
+      :queued | :parsing(_) => version.state = :done("stopped")
+      :waiting_to_parse => {
+        @turns.add(:parse_wait_stopped)
+        version.state = :done("stopped")
+      }
+      :waiting_to_publish(_) => {
+        @turns.add(:publish_wait_stopped)
+        version.state = :done("unpublished")
+      }
+      :publishing(_, _) | :done(_) => {}
+    }
   }
 }
 

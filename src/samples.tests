@@ -12,7 +12,8 @@ const names = ["r", "r.txt", "s"]
 const sightings = ["1:1", "1:2", "0:1"]
 
 // Every delay is a multiple of `grain` milliseconds, so a coarse one makes many events coincide.
-pub fn make(seed: Int, grain: Int) -> Sample {
+// With `has_wait`, there's a retry wait, which may be shorter or longer than the deadline.
+pub fn make(seed: Int, grain: Int, has_wait: Bool = false) -> Sample {
   var maker = Maker { rng: random.new(seed), grain }
   maker.choose_deadline()
   for folder in folders.first_items(1 + maker.rng.below(3)) {
@@ -33,6 +34,11 @@ pub fn make(seed: Int, grain: Int) -> Sample {
       workers: 1 + maker.rng.below(4),
       tries: 1 + maker.rng.below(3),
       deadline: Duration.from_ms(maker.deadline),
+      retry_wait: if has_wait {
+        Duration.from_ms(grain + maker.delay(2 * maker.deadline))
+      } else {
+        0s
+      },
     },
   }
 }

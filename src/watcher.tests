@@ -306,9 +306,10 @@ test "a scan that breaks counts as a failure" {
 
 test "the list and the running time match a plain model's" {
   set_time_limit(120s)
+  has_wait = each(false, true)
   var compared = 0, words = Set<Text>(), turns = List<Turn>(), deadlines = Set<Int>()
   for seed in 0..800 {
-    sample = samples.make(seed, grain: 1)
+    sample = samples.make(seed, grain: 1, has_wait)
     expected = model.predict(sample.scenario, sample.settings) else continue
     expect (seed, play_scenario(sample.scenario, sample.settings)) == (seed, expected.lines)
     compared += 1
@@ -323,22 +324,24 @@ test "the list and the running time match a plain model's" {
   expect kinds.words().all(kind => words.has(kind))
 
   // They also take each rare turn often, under many deadlines.
-  expect Turn.all.filter(turn => turns.count(taken => taken == turn) < 20).is_empty()
+  possible = Turn.all.filter(turn => has_wait or not turn.name.contains("_wait_"))
+  expect possible.filter(turn => turns.count(taken => taken == turn) < 20).is_empty()
   expect deadlines.size >= 200
 }
 
 // Unlike the test above, this one gets new scenarios from `stet test --for`.
 test "the plain model agrees for any seed" (seed: Int) {
-  sample = samples.make(seed, grain: 1)
+  sample = samples.make(seed, grain: 1, has_wait: each(false, true))
   expected = model.predict(sample.scenario, sample.settings) else return
   expect play_scenario(sample.scenario, sample.settings) == expected.lines
 }
 
 test "with a ledger too, the list and the running time match the plain model's" {
   set_time_limit(120s)
+  has_wait = each(false, true)
   var lines = List<Text>()
   for seed in 0..400 {
-    (sample, past) = (samples.make(seed, grain: 1), samples.make_past(seed))
+    (sample, past) = (samples.make(seed, grain: 1, has_wait), samples.make_past(seed))
     expected = model.predict(sample.scenario, sample.settings, past) else continue
     listed = play_scenario(sample.scenario, sample.settings, samples.ledger_text(past))
     expect (seed, listed) == (seed, expected.lines)
