@@ -1,4 +1,4 @@
-// Tests P4 to P9, and that nothing is left waiting, by recording the watcher's calls and judging
+// Tests P4 to P11, and that nothing is left waiting, by recording the watcher's calls and judging
 // them from outside. Unlike the model, this holds whichever way simultaneous events are taken, so
 // its scenarios are full of them.
 import big { Nat }
@@ -12,21 +12,22 @@ import ./player { Player, Replies, Unused }
 import ./reports { Listing, Report, Sighting, Version }
 import ./samples { Past, Sample }
 import ./summary { Summary }
-import ./watcher
+import ./watcher { Settings }
 
 type Event =
   | listed(Text, Listing)
   | parse_began(Version)
   | publish_began(Version)
   | call_ended(Version)
+  | call_failed(Version, MonotonicTime)
   | published(Version, Report)
   | stop(MonotonicTime)
-  | time_passed
+  | time_passed(MonotonicTime)
 
 type EventList { events: List<Event> = [], latest: MonotonicTime? = none }
 
 fn EventList.add(edit self, take event: Event, now: MonotonicTime) {
-  if @latest != now { @events.push(:time_passed) }
+  if @latest != now { @events.push(:time_passed(now)) }
   @latest = now
   @events.push(event)
 }
@@ -50,6 +51,7 @@ Recorder is Outside {
     note(:parse_began(version))
     answer = Outside.parse(version)
     note(:call_ended(version))
+    if answer is not :parsed(_) | :bad { note(:call_failed(version, Clock.monotonic())) }
     answer
   }
 
@@ -58,6 +60,7 @@ Recorder is Outside {
     answer = Outside.publish(version, report)
     if answer is :published { note(:published(version, report)) }
     note(:call_ended(version))
+    if answer is not :published { note(:call_failed(version, Clock.monotonic())) }
     answer
   }
 
@@ -164,23 +167,64 @@ fn expect_list_matches_calls(events: [Event], summary: Summary) {
   }
 }
 
-// R6 and R10, which a lost wake-up would break. Whenever time passes, no canceled version is still
-// being parsed, and none that could start is still queued.
-fn expect_nothing_is_left_waiting(events: [Event], workers: Int) {
+// The versions whose latest call in these events failed, and when it did.
+fn latest_failures(events: [Event]) -> Map<Version, MonotonicTime> {
+  var failures = Map<Version, MonotonicTime>()
+  for event in events {
+    if event is :call_failed(version, time) { failures[version] = time }
+    if event is :parse_began(version) | :publish_began(version) { failures.swap_remove(version) }
+  }
+
+  failures
+}
+
+// P10.
+fn expect_no_repeat_is_early(events: [Event], retry_wait: Duration) {
+  var now: MonotonicTime? = none
+  for at, event in events {
+    if event is :time_passed(time) { now = time }
+    (:parse_began(version) | :publish_began(version)) = event else continue
+    failed_at = latest_failures(events[..at]).get(version) else continue
+    expect now is some(time) and time - failed_at >= retry_wait
+  }
+}
+
+// R21. True if the version's phase has tries left, and nothing has called the next one off.
+fn may_try_again(events: [Event], version: Version, tries: Int) -> Bool {
+  publishes = events.count(event => event == :publish_began(version))
+  if publishes > 0 {
+    return publishes < tries and not events.any(event => event is :stop(_))
+  }
+
+  parses = events.count(event => event == :parse_began(version))
+  parses < tries and versions_after(events).1.has(version)
+}
+
+// R6, R10 and R20, which a lost wake-up would break. Whenever time passes, no canceled version is
+// still being parsed, no repeat is overdue, and no version that could start is still queued.
+fn expect_nothing_is_left_waiting(events: [Event], settings: Settings) {
   var in_call = List<Version>()
   for at, event in events {
     match event {
       :parse_began(version) | :publish_began(version) => in_call.push(version)
       :call_ended(version) => in_call.retain(other => other != version)
-      :time_passed => {
+      :time_passed(now) => {
         past = events[..at]
         current = versions_after(past).1
         expect in_call.all(version => current.has(version) or past.has(:publish_began(version)))
+        var running = copy in_call
+        for version, failed_at in latest_failures(past) {
+          if not may_try_again(past, version, settings.tries) { continue }
+          expect now - failed_at <= settings.retry_wait
+          running.push(version)
+        }
+
         for version in current.filter(version => not past.has(:parse_began(version))) {
-          expect in_call.size == workers or in_call.any(other => is_same_file(other, version))
+          expect running.size == settings.workers
+            or running.any(other => is_same_file(other, version))
         }
       }
-      :listed(_, _) | :published(_, _) | :stop(_) => {}
+      :listed(_, _) | :call_failed(_, _) | :published(_, _) | :stop(_) => {}
     }
   }
 }
@@ -190,6 +234,7 @@ fn is_same_file(a: Version, b: Version) -> Bool { a.folder == b.folder and a.nam
 fn expect_promises(sample: Sample, summary: Summary, events: [Event]) {
   expect_nothing_canceled_is_published(events)
   expect_running_is_limited(events, sample.settings.workers)
+  expect_no_repeat_is_early(events, sample.settings.retry_wait)
   expect_one_line_each(events, summary.text())
   expect_list_matches_calls(events, summary)
 }
@@ -199,10 +244,10 @@ test "the promises hold when events coincide, and a stop takes at most one deadl
   is_coarse: Bool,
 ) {
   sim.set_max_delay(0ms)
-  sample = samples.make(seed, grain: if is_coarse { 500 } else { 100 })
+  sample = samples.make(seed, grain: if is_coarse { 500 } else { 100 }, has_wait: each(false, true))
   (summary, events) = record(sample)
   expect_promises(sample, summary, events)
-  expect_nothing_is_left_waiting(events, sample.settings.workers)
+  expect_nothing_is_left_waiting(events, sample.settings)
   for event in events {
     if event is :stop(time) { expect Clock.monotonic() - time <= sample.settings.deadline }
   }
@@ -211,14 +256,14 @@ test "the promises hold when events coincide, and a stop takes at most one deadl
 test "nothing is left waiting, however the tasks of one instant are ordered" (seed: Int) {
   set_time_limit(120s)
   sim.set_max_delay(0ms)
-  sample = samples.make(seed, grain: 100)
+  sample = samples.make(seed, grain: 100, has_wait: each(false, true))
   (_, events) = simulate(only: [], () => record(sample))
-  expect_nothing_is_left_waiting(events, sample.settings.workers)
+  expect_nothing_is_left_waiting(events, sample.settings)
 }
 
 test "the promises hold however tasks are ordered and delayed" (seed: Int) {
   set_time_limit(120s)
-  sample = samples.make(seed, grain: 100)
+  sample = samples.make(seed, grain: 100, has_wait: each(false, true))
   (summary, events) = simulate(only: [], () => record(sample))
   expect_promises(sample, summary, events)
 }
@@ -256,7 +301,8 @@ fn expect_ledger_gains_the_list(before: Str, after: Str, summary: Summary) {
 test "the ledger's promises hold however tasks are ordered and delayed" (seed: Int)
     with Fs, Disk, FileInfo, FileControl = FakeDisk.new() {
   set_time_limit(120s)
-  (sample, past) = (samples.make(seed, grain: 100), samples.make_past(seed))
+  (sample, past) =
+    (samples.make(seed, grain: 100, has_wait: each(false, true)), samples.make_past(seed))
   before = samples.ledger_text(past)
   Fs.files["l"] = copy "{before}a/r 1".bytes
   :opened(kept, history) = ledger.open("l") else panic("the ledger is sound")

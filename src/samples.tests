@@ -13,7 +13,7 @@ const sightings = ["1:1", "1:2", "0:1"]
 
 // Every delay is a multiple of `grain` milliseconds, so a coarse one makes many events coincide.
 // With `has_wait`, there's a retry wait, which may be shorter or longer than the deadline.
-pub fn make(seed: Int, grain: Int, has_wait: Bool = false) -> Sample {
+pub fn make(seed: Int, grain: Int, has_wait: Bool) -> Sample {
   var maker = Maker { rng: random.new(seed), grain }
   maker.choose_deadline()
   for folder in folders.first_items(1 + maker.rng.below(3)) {
