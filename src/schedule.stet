@@ -1,5 +1,6 @@
-// Follows every accepted version, from the queue through its calls to its outcome (R3, R6 and R9 to
-// R11). No method waits, so each is one indivisible step for the tasks that share a Schedule.
+// Follows every accepted version, from the queue through its calls to its outcome (R3, R6, R9 to
+// R11 and R21). No method waits, so each is one indivisible step for the tasks that share a
+// Schedule.
 part schedule_states, schedule_scans
 
 import big { Nat }
@@ -85,7 +86,12 @@ pub type Schedule {
           and progress.mark is :unmarked))
   }
 
-  // After a stop, no version waits and none may make another try.
+  // A scan never marks a version that's publishing.
+  claim every _, progress in @running {
+    progress.phase is :parse or progress.mark is :unmarked | :stopped
+  }
+
+  // After a stop, no version is queued and none may make another try.
   claim if @was_stopped {
     @queue.entries().size == 0 and every _, progress in @running { progress.mark is not :unmarked }
   }
@@ -304,6 +310,7 @@ pub fn Schedule.start_next(edit self) -> Job? {
 pub fn Schedule.is_marked(self, file: FileId) -> Bool {
   claim if @state(@running_at(file)) is :canceled(_) { result }
   claim if @state(@running_at(file)) is :parsing(_) { not result }
+  claim if @state(@running_at(file)) is :publishing(_, is_stopped) { result == is_stopped }
 
   progress = @running.get(file) else panic("a job runs until its outcome")
   progress.mark is not :unmarked
@@ -355,6 +362,23 @@ pub fn Schedule.record_call(edit self, file: FileId, answer: CallResult) -> Step
 
 // Ends a version that was marked while it waited to try again (R21), and returns whether it did.
 pub fn Schedule.end_if_marked(edit self, file: FileId) -> Bool {
+  spec at = (old self).running_at(file)
+  spec before = (old self).state(at)
+
+  // A cancel calls off the next parse call, and only a stop calls off the next publish call.
+  claim result == (before is :canceled(_) | :publishing(_, true))
+  claim @state(at) == match before {
+    :canceled(reason) => :ended(reason)
+    :publishing(_, true) => :ended(:unpublished)
+    unaffected => unaffected
+  }
+
+  // A wait that's cut short is never followed by a call, and one that isn't uses up no try.
+  claim result == (old self).is_marked(file)
+  claim result or identical(self, old self)
+  claim @records.size == old @records.size and @was_stopped == old @was_stopped
+  claim every other in 0..@records.size { other == at or @state(other) == (old self).state(other) }
+
   progress = @running.get(file) else panic("a job runs until its outcome")
   outcome = progress.mark.outcome() else return false
 
@@ -364,6 +388,8 @@ pub fn Schedule.end_if_marked(edit self, file: FileId) -> Bool {
 }
 
 fn Schedule.end_running(edit self, file: FileId, take outcome: Outcome) {
+  proved require may_follow(@state(@running_at(file)), :ended(outcome))
+
   progress = @running.swap_remove(file) else panic("a job runs until its outcome")
   @records[Int(progress.id)].outcome = outcome
   @ended.push(progress.id)

@@ -3,7 +3,7 @@
 part of schedule
 
 // Where a version stands, as the claims see it. A canceled one is still running, until its worker
-// gives up the parse call.
+// gives up the parse call or the retry wait. A version that waits stays parsing or publishing.
 spec type State =
   | queued
   | parsing(calls: Int)

@@ -176,7 +176,9 @@ fn announce_changes() {
 // Runs one version after another, until it's canceled.
 fn work(settings: Settings) {
   // It runs the very version that the Schedule started.
-  claim before run_to_outcome(job, _) { last Versions.start_next returned some(job) }
+  claim before run_to_outcome(job, given) {
+    last Versions.start_next returned some(job) and given == settings
+  }
 
   while work_changed.wait_for_item(() => Versions.start_next()) is :ok(job) {
     run_to_outcome(job, settings)
@@ -211,7 +213,20 @@ fn run_to_outcome(job: Job, settings: Settings) {
       }
   }
 
-  claim last Versions.record_call returned :end(_)
+  claim last Versions.record_call returned :end(_) or last Versions.end_if_marked returned true
+
+  // Each repeat follows one retry wait, and then the Schedule's word that it's still wanted.
+  // Nothing but a repeat has a retry wait (R20 and R21).
+  claim before wait_to_retry(waiting, wait) {
+    waiting == job and wait == settings.retry_wait and wait_to_retry.calls.size + 1 == repeats()
+  }
+
+  claim before Versions.end_if_marked(file) {
+    file == job.file and wait_to_retry.calls.size == Versions.end_if_marked.calls.size + 1
+  }
+
+  claim before Outside.parse(_) { is_clear_to_call() }
+  claim before Outside.publish(_, _) { is_clear_to_call() }
 
   var cleared: Report? = none  // The report, once the Schedule has let its publishing begin.
   loop {
@@ -231,6 +246,16 @@ fn run_to_outcome(job: Job, settings: Settings) {
       :end(_) => return
     }
   }
+}
+
+spec fn repeats() -> Int {
+  Versions.record_call.calls.count(call => call.result is :again)
+}
+
+spec fn is_clear_to_call() -> Bool {
+  wait_to_retry.calls.size == repeats()
+    and Versions.end_if_marked.calls.size == repeats()
+    and not Versions.end_if_marked returned true
 }
 
 // Only a mark cuts the wait short (R21). With no wait, no other task gets a turn before the repeat.
