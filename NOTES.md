@@ -19,8 +19,8 @@ None.
 11. A complete ledger line is never changed or lost, and the ledger never gets one number twice for
     a file.
 12. A failed parse or publish call is never repeated sooner than the retry wait.
-13. Without `--retry-wait`, or with 0, a failed call is repeated at once, and no answer depends on the
-    option.
+13. Without `--retry-wait`, or with 0, a failed call is repeated at once, and every answer is as it
+    was before that option was added.
 
 ## Other rules
 - A version that's canceled twice keeps the first reason, so one that's withdrawn just before a stop

@@ -8,7 +8,8 @@ SPEC.md has the full rules, and NOTES.md has the choices that it left open.
 ## Running it
 `stet build` writes the program to tmp/main.
 
-    tmp/main [--interval MS] [--workers N] [--tries N] [--deadline MS] [--ledger FILE] SCENARIO
+    tmp/main [--interval MS] [--workers N] [--tries N] [--deadline MS] [--retry-wait MS]
+             [--ledger FILE] SCENARIO
 
 Here a scout uploads a new copy while the first is being parsed:
 
@@ -31,6 +32,10 @@ It prints:
 Ctrl-C or SIGTERM stops it early, and it still prints the list. It exits with 1 if a folder was lost
 or a version went wrong, with 2 for a mistake in the command line or the scenario or a ledger that
 can't be used, and with 3 if the list or the ledger couldn't be written.
+
+With `--retry-wait MS`, a failed parse or publish call is repeated that long after its failure, so
+that a short outage doesn't use up every try. The version keeps its worker meanwhile. A stop ends
+the wait at once, and so does a change to the file if publishing hasn't begun.
 
 With `--ledger FILE`, each version's line is added to FILE as it ends, and the next run goes on from
 there. A report that was published or rejected is left alone while it's unchanged, other work is
@@ -78,6 +83,8 @@ but a power cut may lose its newest lines.
   a watch to a schedule as a folder's task does, but isn't the code that runs.
 - A stop cancels every version that's queued or parsing, and leaves a publishing one no further try.
   Otherwise a failed call is to be repeated until its phase has used exactly its tries.
+- Between two tries, a version is ended exactly if it was canceled while parsing, with that reason,
+  or stopped while publishing, as `unpublished`. Otherwise it keeps its place and its tries.
 - When a worker asks, a version starts exactly if one can, and it's the earliest accepted that can.
   No more run than there are workers, and never two of one file.
 - The schedule is idle exactly when every version has an outcome, and it reports each version once.
@@ -89,6 +96,9 @@ but a power cut may lose its newest lines.
 - A worker publishes only the version that the schedule started for it, after the schedule has
   cleared it, with the report that was cleared. It tells the schedule the answer to each call, and
   makes no call after the outcome. Nothing else in the watcher publishes.
+- Before each repeat, a worker takes one retry wait, with the length that it was given, and then
+  asks the schedule whether the version has ended. It takes one only when the schedule has called
+  for a repeat. That the wait lasts that long (P10) is only tested.
 
 **The ledger**
 - A line replaces its file's highest exactly if its number is higher. The remembered files are
@@ -108,8 +118,8 @@ that it lands at the file's end before the run is over, and the lock are only te
 
 **Where the proofs stop.** They say nothing of time or of waking tasks. So it's only tested that
 every folder is watched, with one watch that ends when it should, that a stop or a signal is heard,
-that a free worker asks for work at once and runs what it's given, that a canceled parse is given up
-at once, and that intervals and deadlines are kept.
+that a free worker asks for work at once and runs what it's given, that a canceled parse or a
+called-off retry wait is given up at once, and that intervals, deadlines and retry waits are kept.
 
 Reading the command line and the scenario, playing it, passing the options on, the list's text and
 the exit code are only tested too. Nor is it proved that the program ends, or never panics.
@@ -118,9 +128,12 @@ the exit code are only tested too. Nor is it proved that the program ends, or ne
 - **P4 to P6** are checked against the recorded calls of generated scenarios, with simultaneous
   events and in many task orders (src/promises.tests). So is that no time passes while a version
   could start or a canceled parse goes on, and that the outcomes match the publish calls.
-- The whole list and the running time are compared with a plain model of R1 to R12, on several
-  hundred generated scenarios (src/model.tests). They have deadlines of up to five seconds, answers
-  just before, at and after the deadline, and sightings with no parse or publish line.
+- **P10 and P11** are checked on those calls too: no repeat comes before its retry wait is over, and
+  none comes later than that. They are tried with a wait and with none.
+- The whole list and the running time are compared with a plain model of R1 to R12, R20 and R21, on
+  several hundred generated scenarios (src/model.tests). They have deadlines of up to five seconds,
+  answers just before, at and after the deadline, sightings with no parse or publish line, and
+  cancels and stops during retry waits.
 - **P7 to P9** are checked on generated scenarios and ledgers in many task orders, and the model is
   compared from generated ledgers too. Simulated runs meet kills, a full, failing or hung disk, and
   a second run on the same ledger.
@@ -128,7 +141,7 @@ the exit code are only tested too. Nor is it proved that the program ends, or ne
   plain tests.
 - Scripts in test/ try the built program with real signals as it reads, watches and prints, with
   200,000 folders at once and with 200,000 files. They try a ledger with a real lock, a kill and a
-  failed write, and with 200,000 files.
+  failed write, and with 200,000 files. They try the retry wait on the real clock, and with as many.
 
 ## What's checked at run time
 The program can use only the files and folders that its command line names. It panics rather than
