@@ -56,7 +56,7 @@ but a power cut may lose its newest lines.
 ## What's proved
 **Single decisions**
 - **P1:** A sighting is accepted exactly when it repeats the last one, isn't empty and wasn't
-  accepted already. An accepted run is canceled exactly when its file changes or goes.
+  accepted already. Once it's accepted, a cancel is asked for exactly when its file changes or goes.
 - **P2:** The version picked is the first in the queue whose file isn't running. None is picked only
   if there's no such version or no free place.
 - **P3:** A version's next step is to publish exactly when it isn't canceled and its parse gave a
@@ -70,7 +70,8 @@ but a power cut may lose its newest lines.
 **A folder's watch**
 - A successful scan accepts and cancels just what P1 calls for, in name order. A failed one changes
   no sighting. A folder counts as lost exactly when its last three scans failed.
-- The unsettled files are those of the last successful scan whose runs weren't accepted.
+- The unsettled files are those in the last successful scan that haven't been accepted since they
+  last appeared or changed.
 
 **The schedule,** in whatever order scans, answers and a stop reach it
 - Each acceptance queues one version, with its file's next number. From then on that version is
@@ -78,21 +79,24 @@ but a power cut may lose its newest lines.
 - A version that's replaced, withdrawn or stopped before publishing is never cleared to publish, and
   can only end for the first of those reasons.
 - A cancel reaches the queued or parsing version of its own folder and name, and no other.
-- Taken with the watch, a scan cancels such a version exactly when it doesn't show it unchanged, and
-  never accepts another of its file meanwhile. That's proved of src/schedule_scans.stet, which joins
-  a watch to a schedule as a folder's task does, but isn't the code that runs.
+- A successful scan cancels a queued or parsing version exactly when its file has changed or gone,
+  and never accepts a second beside it. That's proved of a stand-in for a folder's task
+  (src/schedule_scans.stet), which uses the real watch and schedule.
 - A stop cancels every version that's queued or parsing, and leaves a publishing one no further try.
   Otherwise a failed call is to be repeated until its phase has used exactly its tries.
 - Between two tries, a version is ended exactly if it was canceled while parsing, with that reason,
   or stopped while publishing, as `unpublished`. Otherwise it keeps its place and its tries.
 - When a worker asks, a version starts exactly if one can, and it's the earliest accepted that can.
   No more run than there are workers, and never two of one file.
-- The schedule is idle exactly when every version has an outcome, and it reports each version once.
+- The schedule is idle exactly when every version has an outcome. It hands each version over once
+  for the final list.
 
 **The tasks**
 - A folder's task tells its watch each scan's own answer, once, and gives the schedule just what the
   watch found, before it scans again. Only a stop or the end of the watch leaves an answer out.
-- A request to stop, once it's heard, is passed on to the schedule.
+- A request to stop, once it's heard, is passed on to the schedule. What's proved of a stop holds
+  only from then. A busy or suspended program can hear a signal late, and publish a report that it
+  should have stopped (see REVIEWS.md).
 - A worker publishes only the version that the schedule started for it, after the schedule has
   cleared it, with the report that was cleared. It tells the schedule the answer to each call, and
   makes no call after the outcome. Nothing else in the watcher publishes.
@@ -101,28 +105,32 @@ but a power cut may lose its newest lines.
   for a repeat. That the wait lasts that long (P10) is only tested.
 
 **The ledger**
-- A line replaces its file's highest exactly if its number is higher. The remembered files are
-  exactly those whose highest line is `published` or `rejected`.
-- **P7:** A watch begins with its remembered files accepted, and a scan that shows one unchanged
-  neither accepts nor cancels it. The files to list as `earlier` are those that the first successful
-  scan shows unchanged.
-- **P8:** The schedule lists each version that has ended once, with its outcome. The ledger's task
-  asks for that list from just where it left off, and writes each part once. After a failed write it
-  stops the schedule, and writes nothing more.
-- **P9:** A new version's number is above its file's highest in the ledger, and no other version of
-  that file in the run has it. Opening a ledger cuts it only after it's been read without fault, and
-  only past the last LF that was read. Nothing outside `ledger` changes a file.
+- Of the lines read for a file, the one with the highest number counts. The file is remembered
+  exactly if that line is `published` or `rejected`.
+- **Part of P7:** A remembered file isn't accepted again while the scans show it unchanged. The
+  remembered files to list as `earlier` are those that the first successful scan shows unchanged.
+- **Part of P8:** Outcomes are handed over to be written in the order that they were given, with
+  none skipped or repeated. If a write reports a failure, the schedule is stopped and nothing more
+  is written.
+- **Part of P9:** A new version's number is above the highest that was read for its file, and no
+  other version of that file in the run has it. A cut-short last line is removed only after the
+  ledger has been read without fault, and that removes no complete line. Nothing outside
+  src/ledger.stet changes a file.
 
-Reading a ledger's lines and refusing bad ones, passing the history to each watch, a line's text,
-that it lands at the file's end before the run is over, and the lock are only tested.
+The rest of P7 to P9 is only tested:
+- reading the ledger's lines, refusing bad ones, and passing them on to the watches and the schedule
+- that every outcome becomes the right line, at the file's end, before the run is over
+- that a failed write is noticed, and that no complete line is overwritten or lost in another way
+- the lock that keeps a second run out
 
 **Where the proofs stop.** They say nothing of time or of waking tasks. So it's only tested that
 every folder is watched, with one watch that ends when it should, that a stop or a signal is heard,
 that a free worker asks for work at once and runs what it's given, that a canceled parse or a
 called-off retry wait is given up at once, and that intervals, deadlines and retry waits are kept.
 
-Reading the command line and the scenario, playing it, passing the options on, the list's text and
-the exit code are only tested too. Nor is it proved that the program ends, or never panics.
+Reading the command line and the scenario, playing it, passing the options on, the final list (which
+lines it has, their order and their text) and the exit code are only tested too. Nor is it proved
+that the program ends, or never panics.
 
 ## What's tested
 - **P4 to P6** are checked against the recorded calls of generated scenarios, with simultaneous
