@@ -65,3 +65,51 @@ Each of these was seen. SPEC.md or NOTES.md allows it or doesn't say, but it cou
 - A ledger cut at every byte, 17 kinds of malformed line, and a NUMBER of a million digits.
 - Paths that look like options, aren't UTF-8 or go through links; a scenario from a pipe; and closed
   or full standard streams.
+
+## 2027-01-06, second review, at 5ffee33
+The code hasn't changed, and the suspended command above still shows its bug. I found no new kind of
+bug, but the `stop` line's part in that one is much more common than the 2 in 121 given above.
+
+### Bug, seen above too: a suspended run publishes after its `stop` line, about one time in eight
+**Input.** No signal asks for the stop. The run is suspended, as by Ctrl-Z and `fg`, from before the
+stop is due until 400 ms after the parse answers.
+
+    printf 'scan a 0 ok r=1:1\nscan a 0 ok r=1:1\nparse a r 1:1 800 ok X 50\nstop 400\n' > tmp/s.txt
+    for i in $(seq 100); do
+      (tmp/main --interval 0 tmp/s.txt & sleep .2; kill -STOP $!; sleep 1; kill -CONT $!; wait) &
+    done 2>/dev/null | grep a/r | sort | uniq -c
+
+**Right answer.** `a/r 1 1:1 stopped` every time (R11 and P4). The stop is due 400 ms before the
+answer, so it's no tie. Without the suspension, 100 runs of 100 gave that.
+
+**What it did.** It listed `a/r 1 1:1 published X 50` in 28 runs of 300, and in 11 of 50 run one at
+a time. With random times, it published in 93 of 517. So a fix needs checking with `stop` lines as
+well as signals, over many runs. README.md's warning mentions only signals.
+
+### For the owner to decide
+Each of these was seen, and is as SPEC.md or NOTES.md says. The three above are still open.
+1. **A signal during a long ledger's read looks like success.** With a million lines and a bad last
+   one, SIGTERM after 100 ms gave `total 0 published 0` and exit code 0. Left alone, the run gave
+   `malformed ledger line 1000001` and 2. Should a run that never began to watch exit with 0?
+2. **A whole last line with no LF is dropped without a word** (R15), as after a hand edit. With the
+   ledger `a/r 1 1:1 published X 50` and no LF, the unchanged report was published again, as version
+   1, with exit code 0. Should the run say that it dropped a line?
+3. **A rejected report makes only its first run fail** (R17 and R18). The next run lists it as
+   `earlier rejected` and exits with 0, so a script that reruns until it gets 0 never reports it.
+
+### Tried, and found right
+- Two events that both fall due while the run is suspended, about 2,000 times: a withdrawal before
+  a parse's answer, a parse's answer before or after its deadline, and a scan's after its deadline.
+- A `stop` line while the run is busy with up to a million names or 200,000 folders, just before a
+  parse's answer, a failed or timed-out publish, the end of a retry wait or a third failed scan. A
+  cancel just before an answer or the end of a wait. None of about 300 such runs did work too late.
+- SIGTERM at 3,000 random moments around the opening of a ledger, and while a long scenario is being
+  checked. No signal was lost, and no complete line was harmed.
+- A million folders (11 s, 3 GB), and ledgers of five million lines over as many files, folders or
+  versions (at most 9 s and 4 GB). A signal during those reads ended the run in about 0.25 s.
+- 200,000 files with a ledger: on one processor, beside four busy programs, and beside 20,000 other
+  folders. Each took under 10 s. Under constant large scans, a line reached the ledger within 0.7 s
+  of when its publish was due to answer, and SIGTERM ended the run within 0.9 s.
+- Paths with `..` after a link, a trailing `/` or `/.`, and the ledgers `-`, `~` and /dev/fd/7. An
+  argument of 100,000 characters. Closed standard streams with a ledger, which got no stray text. A
+  long list into a slow, non-blocking pipe.
