@@ -679,3 +679,50 @@ test "a lost ledger ends a retry wait" with scenarios {
       == as_text(["e/a 1 1:1 stopped", "e/b 1 1:1 rejected", "total 2 published 0"])
   })
 }
+
+test "a stop ends each version as far as it has got" with scenarios {
+  lines: List<Str> = [
+    "scan east 0 ok a=1:1 b=2:1 c=3:1 d=4:1",
+    "scan east 0 ok a=1:1 b=2:1 c=3:1 d=4:1",
+    "parse east a 1:1 900 ok Ruiz 55",
+    "parse east b 2:1 0 ok Sato 60",
+    "publish east b 2:1 1200 ok",
+    "parse east c 3:1 0 ok Kim 50",
+    "publish east c 3:1 0 fail",
+    "publish east c 3:1 0 ok",
+    "parse east d 4:1 0 ok Lee 45",
+    "stop 450",
+  ]
+  with_scenario(lines, () => {
+    expect run_command("--interval 0 --workers 3 --deadline 2000 --retry-wait 900 s.txt")
+      == incomplete([
+        "east/a 1 1:1 stopped",
+        "east/b 1 2:1 published Sato 60",
+        "east/c 1 3:1 unpublished",
+        "east/d 1 4:1 stopped",
+        "total 4 published 1",
+      ])
+  })
+}
+
+test "a stop counts from when it came, though the run was suspended" with scenarios {
+  (calls, outcome) = each(
+    ("parse a r 1:1 800 ok X 50", "stopped"),
+    ("parse a r 1:1 0 fail\nparse a r 1:1 0 ok X 50", "stopped"),
+    ("parse a r 1:1 0 ok X 50\npublish a r 1:1 0 fail\npublish a r 1:1 0 ok", "unpublished"),
+  )
+  signal: SignalKind? = each(some(:int), some(:term), none)
+  stop_line = if signal is none { "stop 400" } else { "" }
+  with_scenario(["scan a 0 ok r=1:1", "scan a 0 ok r=1:1", calls, stop_line], () => {
+    process = start_command("--interval 0 --retry-wait 800 s.txt")
+    _ = tasks.sleep(200ms)
+    process.signal(:stop)
+    _ = tasks.sleep(100ms)
+    if signal is some(kind) { process.signal(kind) }
+    _ = tasks.sleep(600ms)
+    process.signal(:cont)
+    exit_code = process.wait_for_exit(1s)
+    expect process.stdout() == as_text(["a/r 1 1:1 {outcome}", "total 1 published 0"])
+    expect exit_code == 1
+  })
+}
