@@ -21,6 +21,8 @@ None.
 12. A failed parse or publish call is never repeated sooner than the retry wait.
 13. Without `--retry-wait`, or with 0, a failed call is repeated at once, and every answer is as it
     was before that option was added.
+14. Once the run has been told to stop, no parse or publish call begins, even if it was busy or
+    suspended.
 
 ## Other rules
 - A version that's canceled twice keeps the first reason, so one that's withdrawn just before a stop

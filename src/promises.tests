@@ -1,16 +1,21 @@
-// Tests P4 to P11, and that nothing is left waiting, by recording the watcher's calls and judging
+// Tests P4 to P12, and that nothing is left waiting, by recording the watcher's calls and judging
 // them from outside. Unlike the model, this holds whichever way simultaneous events are taken, so
 // its scenarios are full of them.
 import big { Nat }
 import io
+import random
 import sim
+import sockets { FakeSignals }
 import system { FakeDisk }
+import tasks
 import ./history { History }
 import ./ledger { Ledger }
 import ./outside { Outside }
 import ./player { Player, Replies, Unused }
 import ./reports { Listing, Report, Sighting, Version }
 import ./samples { Past, Sample }
+import ./scenario { Scenario }
+import ./signals { StopOnSignal }
 import ./summary { Summary }
 import ./watcher { Settings }
 
@@ -266,6 +271,87 @@ test "the promises hold however tasks are ordered and delayed" (seed: Int) {
   sample = samples.make(seed, grain: 100, has_wait: each(false, true))
   (summary, events) = simulate(only: [], () => record(sample))
   expect_promises(sample, summary, events)
+}
+
+// The program can't run for `length`, as when it's busy or suspended.
+type Stall { after: Duration, length: Duration }
+
+// Tells the run to stop after `delay`, by a signal or by a stop line.
+fn record_stalled(
+  sample: Sample,
+  stall: Stall,
+  delay: Duration,
+  is_signal: Bool,
+) -> (Summary, List<Event>) {
+  var sender = FakeSignals.new()
+  if is_signal { sender.after(delay, :term) }
+  scenario = Scenario { ..sample.scenario, stop_after: if is_signal { none } else { delay } }
+  with Signals = take sender, Replies = Unused { scenario }, Events = EventList {} {
+    summary = sockets.receive_signals([:term], received => with Outside = Player {} {
+      with Outside = StopOnSignal { signals: received } {
+        with Outside = Recorder {} { run_stalled(sample, stall) }
+      }
+    })
+
+    (summary, Events.all())
+  }
+}
+
+fn run_stalled(sample: Sample, stall: Stall) -> Summary {
+  tasks.cancel_when(
+    () => watcher.run(sample.scenario.scans.keys(), sample.settings, Frozen.of(History())),
+    () => {
+      if tasks.sleep(stall.after) is :woke { sim.block_core(stall.length) }
+      _ = tasks.sleep(forever)
+    },
+  )
+}
+
+// P12, going by when the run was told to stop, and not by when it heard.
+fn expect_no_call_after_stop(seed: Int, is_signal: Bool) {
+  var rng = random.new(~seed)
+  sample = samples.make(seed, grain: 1, has_wait: rng.below(2) == 0)
+  (after, length) = (rng.below(2000), 1 + rng.below(2000))
+  stall = Stall { after: Duration.from_ms(after), length: Duration.from_ms(length) }
+  delay = Duration.from_ms(after + rng.below(length))
+  told = Clock.monotonic() + delay
+  (summary, events) = record_stalled(sample, stall, delay, is_signal)
+  expect_list_matches_calls(events, summary)
+
+  at = events.find_where(event => event is :time_passed(now) and now > told) else return
+  late_calls = events[at..].filter(event => event is :parse_began(_) | :publish_began(_))
+  expect (seed, late_calls) == (seed, [])
+}
+
+test "no call begins after a stop, whenever the program is held up" {
+  set_time_limit(120s)
+  sim.set_max_delay(0ms)
+  is_signal = each(false, true)
+  for seed in 0..300 { expect_no_call_after_stop(seed, is_signal) }
+}
+
+test "no call begins after a stop, however the tasks that were held up are ordered" (seed: Int) {
+  set_time_limit(120s)
+  sim.set_max_delay(0ms)
+  is_signal = each(false, true)
+  simulate(only: [], () => expect_no_call_after_stop(seed, is_signal))
+}
+
+// So nothing that falls due after a stop is accepted, canceled, rejected, failed or lost.
+test "being held up from just before a stop changes nothing in the list" {
+  set_time_limit(120s)
+  sim.set_max_delay(0ms)
+  is_signal = each(false, true)
+  for seed in 0..300 {
+    var rng = random.new(~seed)
+    sample = samples.make(seed, grain: 4, has_wait: rng.below(2) == 0)
+    after = Duration.from_ms(4 * rng.below(500) + 1)  // The sample has no event for 3 ms.
+    lists = [0ms, Duration.from_ms(rng.below(6000))].map(length => {
+      record_stalled(sample, Stall { after, length }, after + 1ms, is_signal).0.text()
+    })
+
+    expect (seed, lists[1]) == (seed, lists[0])
+  }
 }
 
 // P7. Before a remembered file is parsed or published, some scan has shown it changed or gone.
