@@ -27,6 +27,11 @@ None.
 ## Other rules
 - A version that's canceled twice keeps the first reason, so one that's withdrawn just before a stop
   is `withdrawn`.
+- A version whose valid parse answered before a stop is still `stopped`, if the program was too busy
+  or suspended to begin its publish call in time.
+- A busy or suspended run can't tell when a signal was sent, so it drops every scan or parse answer
+  that it finds along with one. An answer that was due before a `stop` line usually counts, but may
+  be dropped if the run was held up past both.
 - A parse call that's canceled or times out still uses up its line of the scenario.
 - A try that's called off during its retry wait uses up no line of the scenario.
 - A retry wait belongs to one version. The file's next version doesn't inherit what's left of it,

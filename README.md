@@ -29,9 +29,12 @@ It prints:
     east/r 2 120:2 published Ruiz 60
     total 2 published 1
 
-Ctrl-C or SIGTERM stops it early, and it still prints the list. It exits with 1 if a folder was lost
-or a version went wrong, with 2 for a mistake in the command line or the scenario or a ledger that
-can't be used, and with 3 if the list or the ledger couldn't be written.
+Ctrl-C or SIGTERM stops it early, and it still prints the list. A publish call that's under way
+finishes, but no other begins, even if the program was busy or suspended when the signal was sent.
+
+It exits with 1 if a folder was lost or a version went wrong, with 2 for a mistake in the command
+line or the scenario or a ledger that can't be used, and with 3 if the list or the ledger couldn't
+be written.
 
 With `--retry-wait MS`, a failed parse or publish call is repeated that long after its failure, so
 that a short outage doesn't use up every try. The version keeps its worker meanwhile. A stop ends
@@ -94,9 +97,11 @@ but a power cut may lose its newest lines.
 **The tasks**
 - A folder's task tells its watch each scan's own answer, once, and gives the schedule just what the
   watch found, before it scans again. Only a stop or the end of the watch leaves an answer out.
-- A request to stop, once it's heard, is passed on to the schedule. What's proved of a stop holds
-  only from then. A busy or suspended program can hear a signal late, and publish a report that it
-  should have stopped (see REVIEWS.md).
+- A request to stop, once it's heard, is passed on to the schedule.
+- **Part of P12:** A worker asks whether a stop has been requested before each parse call, after a
+  valid parse and after each retry wait. If so, it makes no parse call, and waits for the schedule
+  to be stopped before it asks what comes next. That it's told the truth, and that the wait lasts
+  until then, is only tested.
 - A worker publishes only the version that the schedule started for it, after the schedule has
   cleared it, with the report that was cleared. It tells the schedule the answer to each call, and
   makes no call after the outcome. Nothing else in the watcher publishes.
@@ -138,7 +143,10 @@ that the program ends, or never panics.
   could start or a canceled parse goes on, and that the outcomes match the publish calls.
 - **P10 and P11** are checked on those calls too: no repeat comes before its retry wait is over, and
   none comes later than that. They are tried with a wait and with none.
-- The whole list and the running time are compared with a plain model of R1 to R12, R20 and R21, on
+- **P12** is checked on generated scenarios in which the program is held up while a signal or a
+  `stop` line comes. No call begins afterward, and a hold-up that begins just before the stop changes
+  nothing in the list. `stop` lines are tried in many task orders, and signals in one.
+ are compared with a plain model of R1 to R12, R20 and R21, on
   several hundred generated scenarios (src/model.tests). They have deadlines of up to five seconds,
   answers just before, at and after the deadline, sightings with no parse or publish line, and
   cancels and stops during retry waits.
@@ -150,6 +158,7 @@ that the program ends, or never panics.
 - Scripts in test/ try the built program with real signals as it reads, watches and prints, with
   200,000 folders at once and with 200,000 files. They try a ledger with a real lock, a kill and a
   failed write, and with 200,000 files. They try the retry wait on the real clock, and with as many.
+  They stop it while it's suspended, over many runs, and while it's busy with a million names.
 
 ## What's checked at run time
 The program can use only the files and folders that its command line names. It panics rather than

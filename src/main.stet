@@ -12,7 +12,7 @@ import ./options { Options }
 import ./outside { Outside }
 import ./player { Player, Replies, Unused }
 import ./scenario { Scenario }
-import ./signals { StopOnSignal }
+import ./signals { Latch, Signaled, StopOnSignal }
 import ./summary { Summary }
 import ./watcher { Settings }
 
@@ -60,7 +60,7 @@ fn watch(
   received: SignalQueue,
 ) -> Summary {
   folders = played.scans.keys()
-  with Replies = Unused { scenario: played }, Outside = Player {} {
+  with Replies = Unused { scenario: played }, Outside = Player(), Signaled = Latch {} {
     with Outside = StopOnSignal { signals: received } { watcher.run(folders, settings, past, kept) }
   }
 }

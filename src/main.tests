@@ -1,4 +1,5 @@
 // These tests run the real main on a simulated machine. They include the spec's examples.
+import sim
 import tasks
 import unix { SignalKind }
 import server/scenarios {
@@ -724,5 +725,36 @@ test "a stop counts from when it came, though the run was suspended" with scenar
     exit_code = process.wait_for_exit(1s)
     expect process.stdout() == as_text(["a/r 1 1:1 {outcome}", "total 1 published 0"])
     expect exit_code == 1
+  })
+}
+
+test "a suspended run still takes in what fell due before its stop line, but makes no call"
+    with scenarios {
+  sim.set_max_delay(0ms)  // Or each look at the signal queue takes some milliseconds.
+  lines: List<Str> = [
+    "scan a 0 ok r=1:1 s=1:1 t=1:1 u=1:1 v=1:1",
+    "scan a 0 ok r=1:1 s=1:1 t=1:1 u=1:1 v=1:1",
+    "scan a 450 ok r=1:1 s=1:1 t=1:1 v=1:1",
+    "scan b 600 ok r=1:1",
+    "parse a r 1:1 300 ok X 50",
+    "parse a s 1:1 350 bad",
+    "parse a t 1:1 400 ok X 51",
+    "parse a u 1:1 0 silent",
+    "parse a v 1:1 600 bad",
+    "stop 550",
+  ]
+  with_scenario(lines, () => {
+    process = start_command("--interval 0 --workers 5 s.txt")
+    _ = tasks.sleep(200ms)
+    main_host().pause(700ms)
+    expect process.wait_for_exit(2s) == 1
+    expect process.stdout() == as_text([
+      "a/r 1 1:1 stopped",
+      "a/s 1 1:1 rejected",
+      "a/t 1 1:1 rejected",
+      "a/u 1 1:1 withdrawn",
+      "a/v 1 1:1 stopped",
+      "total 5 published 0",
+    ])
   })
 }

@@ -6,7 +6,7 @@ import ./scenario { Reply, Scenario, Subject }
 
 // The replies that haven't been used yet. They're apart from the Player, since state that tasks
 // share can't wait.
-pub shared port Replies = Unused { next_scan, next_parse, next_publish, stop }
+pub shared port Replies = Unused { next_scan, next_parse, next_publish, stop_after }
 
 pub data Unused { scenario: Scenario }
 
@@ -25,29 +25,49 @@ fn Unused.next_publish(edit self, subject: Subject) -> Reply<Outside.publish> {
   next_or_last(edit replies)
 }
 
-fn Unused.stop(self) -> Reply<Outside.wait_for_stop> {
-  if @scenario.stop_after is some(delay) { :after(delay, :requested) } else { :silent }
-}
+fn Unused.stop_after(self) -> Duration? { @scenario.stop_after }
 
 // The last reply is never used up.
 fn next_or_last<T: Copy>(edit replies: Deque<T>) -> T {
   if replies.size > 1 { replies.remove(0) } else { replies[0] }
 }
 
-pub data Player {}
+pub type Player { started: MonotonicTime }
+
+// The time of a stop line runs from this call.
+pub fn Player.new() -> Player { Player { started: Clock.monotonic() } }
 
 pub Player is Outside {
-  fn scan(self, folder: Str) -> Outside.scan { wait_for(Replies.next_scan(folder)) else :canceled }
+  fn scan(self, folder: Str) -> Outside.scan {
+    wait_for(@unless_stopped(Replies.next_scan(folder), :stopped)) else :canceled
+  }
 
   fn parse(self, version: Version) -> Outside.parse {
-    wait_for(Replies.next_parse(subject_of(version))) else :canceled
+    wait_for(@unless_stopped(Replies.next_parse(subject_of(version)), :stopped)) else :canceled
   }
 
   fn publish(self, version: Version, _report: Report) -> Outside.publish {
     wait_for(Replies.next_publish(subject_of(version))) else :canceled
   }
 
-  fn wait_for_stop(self) -> Outside.wait_for_stop { wait_for(Replies.stop()) else :canceled }
+  fn wait_for_stop(self) -> Outside.wait_for_stop {
+    wait_for(@unless_stopped<Outside.wait_for_stop>(:silent, :requested)) else :canceled
+  }
+
+  fn check_for_stop(self) -> Outside.check_for_stop {
+    if @time_until_stop() == 0ms { :requested } else { :not_yet }
+  }
+}
+
+fn Player.time_until_stop(self) -> Duration? {
+  due = @started + try Replies.stop_after()
+  max(due - Clock.monotonic(), 0ms)
+}
+
+// If the stop line falls due no later than the reply, `at_stop` is given then in its place.
+fn Player.unless_stopped<T>(self, take reply: Reply<T>, take at_stop: T) -> Reply<T> {
+  time_left = @time_until_stop() else return reply
+  if reply is :after(delay, _) and delay < time_left { reply } else { :after(time_left, at_stop) }
 }
 
 fn subject_of(version: Version) -> Subject {

@@ -9,12 +9,11 @@ const lines = """
   parse east r 10:1 100 bad
   parse east r 10:1 0 ok Ruiz 55
   publish east r 10:1 0 fail
-  stop 700
   """
 
 const ruiz = Report { player: "Ruiz", grade: 55 }
 
-with Replies = Unused { scenario: scenario.read(lines) }, Outside = Player {}
+with Replies = Unused { scenario: scenario.read(lines) }, Outside = Player()
 
 fn version(stamp: reports.Stamp) -> Version {
   number = big.Nat.from_u64(1)
@@ -41,8 +40,20 @@ test "with no line for a sighting, parse fails and publish succeeds" {
   expect Outside.publish(version(1), ruiz) == :failed
 }
 
-test "the stop comes after its delay" {
+test "the stop comes after its delay"
+    with Replies = Unused { scenario: scenario.read("stop 700") }, Outside = Player() {
   sim.set_max_delay(0ms)
   start = Clock.monotonic()
+  _ = tasks.sleep(each(0ms, 699ms))
+  expect Outside.check_for_stop() == :not_yet
   expect Outside.wait_for_stop() == :requested and Clock.monotonic() - start == 700ms
+  expect Outside.check_for_stop() == :requested
+}
+
+test "the stop overtakes a scan's or a parse's answer, but not a publish call's"
+    with Replies = Unused { scenario: scenario.read("{lines}\nstop 41") }, Outside = Player() {
+  sim.set_max_delay(0ms)
+  expect [Outside.scan("east"), Outside.scan("east")] == [:failed, :stopped]
+  expect Outside.parse(version(1)) == :stopped
+  expect Outside.publish(version(1), ruiz) == :failed
 }

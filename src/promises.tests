@@ -15,7 +15,7 @@ import ./player { Player, Replies, Unused }
 import ./reports { Listing, Report, Sighting, Version }
 import ./samples { Past, Sample }
 import ./scenario { Scenario }
-import ./signals { StopOnSignal }
+import ./signals { Latch, Signaled, StopOnSignal }
 import ./summary { Summary }
 import ./watcher { Settings }
 
@@ -46,6 +46,8 @@ fn note(take event: Event) { Events.add(event, Clock.monotonic()) }
 type Recorder {}
 
 Recorder is Outside {
+  forward check_for_stop
+
   fn scan(self, folder: Str) -> Outside.scan {
     answer = Outside.scan(folder)
     if answer is :listed(listing) { note(:listed(folder, listing)) }
@@ -81,7 +83,7 @@ fn record(sample: Sample) -> (Summary, List<Event>) {
 }
 
 fn record_with(sample: Sample, past: Frozen<History>, kept: Ledger?) -> (Summary, List<Event>) {
-  with Replies = Unused { scenario: sample.scenario }, Outside = Player {}, Events = EventList {} {
+  with Replies = Unused { scenario: sample.scenario }, Outside = Player(), Events = EventList {} {
     summary = with Outside = Recorder {} {
       watcher.run(sample.scenario.scans.keys(), sample.settings, past, kept)
     }
@@ -287,11 +289,11 @@ fn record_stalled(
   if is_signal { sender.after(delay, :term) }
   scenario = Scenario { ..sample.scenario, stop_after: if is_signal { none } else { delay } }
   with Signals = take sender, Replies = Unused { scenario }, Events = EventList {} {
-    summary = sockets.receive_signals([:term], received => with Outside = Player {} {
-      with Outside = StopOnSignal { signals: received } {
+    summary = with Outside = Player(), Signaled = Latch {} {
+      sockets.receive_signals([:term], signals => with Outside = StopOnSignal { signals } {
         with Outside = Recorder {} { run_stalled(sample, stall) }
-      }
-    })
+      })
+    }
 
     (summary, Events.all())
   }
@@ -310,8 +312,10 @@ fn run_stalled(sample: Sample, stall: Stall) -> Summary {
 // P12, going by when the run was told to stop, and not by when it heard.
 fn expect_no_call_after_stop(seed: Int, is_signal: Bool) {
   var rng = random.new(~seed)
-  sample = samples.make(seed, grain: 1, has_wait: rng.below(2) == 0)
-  (after, length) = (rng.below(2000), 1 + rng.below(2000))
+  sample = samples.make(seed, grain: 2, has_wait: rng.below(2) == 0)
+
+  // The stall begins between two events, since a call that it catches beginning is under way.
+  (after, length) = (2 * rng.below(1000) + 1, 1 + rng.below(2000))
   stall = Stall { after: Duration.from_ms(after), length: Duration.from_ms(length) }
   delay = Duration.from_ms(after + rng.below(length))
   told = Clock.monotonic() + delay
@@ -330,11 +334,14 @@ test "no call begins after a stop, whenever the program is held up" {
   for seed in 0..300 { expect_no_call_after_stop(seed, is_signal) }
 }
 
-test "no call begins after a stop, however the tasks that were held up are ordered" (seed: Int) {
+// This leaves signals out, since the simulator would take one from the queue and then hold up its
+// reader, so that no task could know of it. A real one is queued until its reader runs.
+test "no call begins after a stop line, however the tasks that were held up are ordered" (
+  seed: Int,
+) {
   set_time_limit(120s)
   sim.set_max_delay(0ms)
-  is_signal = each(false, true)
-  simulate(only: [], () => expect_no_call_after_stop(seed, is_signal))
+  simulate(only: [], () => expect_no_call_after_stop(seed, is_signal: false))
 }
 
 // So nothing that falls due after a stop is accepted, canceled, rejected, failed or lost.

@@ -109,6 +109,19 @@ fn stop_when_asked() {
   announce_changes()
 }
 
+// After the program was busy or suspended, a worker may get its turn before a stop is heard. So it
+// asks before each call (P12). If one was requested, this waits for it to reach the Schedule, which
+// lets earlier answers get there first, and returns true.
+fn yield_to_stop() -> Bool {
+  claim Outside.check_for_stop.calls.size == 1
+  claim result == (Outside.check_for_stop returned :requested)
+  claim result == (wait_until_stopped returned _)
+
+  if Outside.check_for_stop() is not :requested { return false }
+  wait_until_stopped()
+  true
+}
+
 fn watch_folder(folder: Str, remembered: Listing, settings: Settings) -> Watch {
   // The Watch hears each scan's own answer, once, and the Schedule then hears what the Watch found.
   claim before Watch.record_listing(_, listing) {
@@ -135,7 +148,7 @@ fn watch_folder(folder: Str, remembered: Listing, settings: Settings) -> Watch {
   claim has_submitted_all()
   claim not has_new_answer()
     or last Versions.is_stopped returned true
-    or last Outside.scan returned :closed | :canceled
+    or last Outside.scan returned :closed | :stopped | :canceled
 
   var watch = Watch(folder, remembered)
   loop {
@@ -146,7 +159,7 @@ fn watch_folder(folder: Str, remembered: Listing, settings: Settings) -> Watch {
     match answer {
       :listed(listing) => submit(folder, watch.record_listing(listing))
       :failed | :timed_out | :malformed => watch.record_failure()
-      :closed | :canceled => return watch
+      :closed | :stopped | :canceled => return watch
     }
 
     if watch.is_lost() or tasks.sleep(settings.interval) is not :woke { return watch }
@@ -228,6 +241,11 @@ fn run_to_outcome(job: Job, settings: Settings) {
   claim before Outside.parse(_) { is_clear_to_call() }
   claim before Outside.publish(_, _) { is_clear_to_call() }
 
+  // A stop that was requested by the end of the wait gets to the Schedule first (P12).
+  claim before Versions.end_if_marked(_) {
+    after wait_to_retry(_, _) returned _ { yield_to_stop returned _ }
+  }
+
   var cleared: Report? = none  // The report, once the Schedule has let its publishing begin.
   loop {
     invariant (cleared is not none) == (Versions.record_call returned :publish(_))
@@ -240,6 +258,7 @@ fn run_to_outcome(job: Job, settings: Settings) {
     match Versions.record_call(job.file, answer) {
       :again => {
         wait_to_retry(job, settings.retry_wait)
+        _ = yield_to_stop()
         if Versions.end_if_marked(job.file) { return }
       }
       :publish(report) => cleared = report
@@ -267,24 +286,39 @@ fn wait_to_retry(job: Job, wait: Duration) {
 
 // Gives up the call as soon as the version is marked (R10). The mark then decides the outcome.
 fn parse(job: Job, deadline: Duration) -> CallResult {
-  claim Outside.parse.calls.size == 1
+  claim Outside.parse.calls.size <= 1
+  claim Outside.parse called or yield_to_stop returned true
   claim every report: Report {
     (result == :ok(report)) == (Outside.parse returned :parsed(report))
   }
 
   claim (result is :bad) == (Outside.parse returned :bad)
 
-  answer = tasks.cancel_when(
-    () => tasks.limit_waits(deadline, () => Outside.parse(job.version)),
+  // It asks about a stop before the call, and again before it returns a report to publish (P12).
+  claim before Outside.parse(_) { last yield_to_stop returned false }
+  claim after Outside.parse(_) returned :parsed(report) {
+    not steps.is_valid_grade(report.grade) or yield_to_stop returned _
+  }
+
+  answer: Outside.parse = tasks.cancel_when(
+    () => {
+      if yield_to_stop() { return :stopped }
+      tasks.limit_waits(deadline, () => Outside.parse(job.version))
+    },
     () => {
       _ = marks_changed.wait_until(() => Versions.is_marked(job.file))
     },
   )
 
+  // An answer that came before a stop stands, unless it would begin a publish call.
+  if answer is :stopped or (answer is :parsed(report) and steps.is_on_scale(report.grade)) {
+    _ = yield_to_stop()
+  }
+
   match answer {
     :parsed(report) => :ok(report)
     :bad => :bad
-    :failed | :timed_out | :canceled | :malformed => :failure
+    :failed | :stopped | :timed_out | :canceled | :malformed => :failure
   }
 }
 

@@ -14,7 +14,7 @@ fn play_scenario(played: Scenario, settings: Settings, lines: Str = "") -> List<
   sim.set_max_delay(0ms)
   folders = played.scans.keys()
   start = Clock.monotonic()
-  with Replies = Unused { scenario: played }, Outside = Player {} {
+  with Replies = Unused { scenario: played }, Outside = Player() {
     text = run(folders, settings, Frozen.of(history.read(lines))).text()
     text.lines().map(line => Text(line)) + ["took {(Clock.monotonic() - start).ms()}"]
   }
@@ -299,7 +299,7 @@ test "only the first successful scan decides whether a remembered file is listed
 // A scenario can't break a call, but a real folder could.
 test "a scan that breaks counts as a failure" {
   for _ in 0..3 { Outside.scan.answer_next(:malformed) }
-  with Replies = Unused { scenario: scenario.read("scan a 0 ok") }, Outside = Player {} {
+  with Replies = Unused { scenario: scenario.read("scan a 0 ok") }, Outside = Player() {
     expect run(["a"], Settings {}, Frozen.of(History())).text() == "a/ lost\ntotal 0 published 0\n"
   }
 }
