@@ -758,3 +758,43 @@ test "a suspended run still takes in what fell due before its stop line, but mak
     ])
   })
 }
+
+const one_report: List<Str> = [
+  "scan east 0 ok r=100:1",
+  "scan east 0 ok r=100:1",
+  "parse east r 100:1 0 ok Ruiz 55",
+]
+
+test "another kind of file isn't taken for a ledger that was cut short" with scenarios {
+  before = each(`{"club":"east"}`, "see east/r before Friday")
+  with_scenario(one_report, () => {
+    write_file("club.json", before)
+    expect run_command("--ledger club.json s.txt") == refused("malformed ledger line 1")
+    expect read_file("club.json") == before
+  })
+}
+
+test "a one-line scenario that's named as its own ledger is refused" with scenarios {
+  with_scenario([], () => {
+    write_file("s.txt", "scan east 0 ok r=100:1")
+    expect run_command("--ledger s.txt s.txt") == refused("malformed ledger line 1")
+    expect run_command("s.txt") == complete(["east/r - 100:1 unsettled", "total 0 published 0"])
+  })
+}
+
+test "a ledger that was cut short in its first line starts afresh" with scenarios {
+  line = "east/r 1 100:1 published Ruiz 55"
+  with_scenario(one_report, () => {
+    write_file("ledger.txt", each("eas", "east/r 7 100:1 published Ruiz 5"))
+    expect run_command("--ledger ledger.txt s.txt") == complete([line, "total 1 published 1"])
+    expect read_file("ledger.txt") == as_text([line])
+  })
+}
+
+test "after a complete line, any text without LF counts as cut short" with scenarios {
+  with_scenario(one_report, () => {
+    write_file("ledger.txt", "east/r 1 100:1 published Ruiz 60\n# note")
+    expect run_command("--ledger ledger.txt s.txt")
+      == complete(["east/r 1 100:1 earlier published Ruiz 60", "total 0 published 0"])
+  })
+}
