@@ -23,6 +23,7 @@ None.
     was before that option was added.
 14. Once the run has been told to stop, no parse or publish call begins, even if it was busy or
     suspended.
+15. A refused file is left as it was, and a real ledger that a crash cut at any byte still opens.
 
 ## Other rules
 - A version that's canceled twice keeps the first reason, so one that's withdrawn just before a stop
