@@ -45,6 +45,10 @@ there. A report that was published or rejected is left alone while it's unchange
 tried again, and numbers keep counting up. One run at a time may use a ledger. It survives a kill,
 but a power cut may lose its newest lines.
 
+A last line that a crash cut short is removed. A file that isn't a ledger is refused and left as it
+was. But if it has no LF, a lone word still passes for a cut-short line and is erased, as is any
+text that begins with a word and a `/`.
+
 ## How it's laid out
 - **Decisions:** `sightings`, `picking` and `steps` in src/ are the spec's three pure functions.
 - **State:** `watches` remembers one folder, `schedule` follows every version, and `summary` writes
@@ -153,6 +157,8 @@ that the program ends, or never panics.
 - **P7 to P9** are checked on generated scenarios and ledgers in many task orders, and the model is
   compared from generated ledgers too. Simulated runs meet kills, a full, failing or hung disk, and
   a second run on the same ledger.
+- **P13** is checked on generated ledgers, cut at every byte or damaged, and on generated files with
+  no LF, which are erased only if they begin like a ledger's line.
 - The options and their limits, the scenario's grammar, the exit codes and the spec's examples have
   plain tests.
 - Scripts in test/ try the built program with real signals as it reads, watches and prints, with

@@ -1,6 +1,7 @@
 // What a ledger says of earlier runs (R15 to R17).
 import big { Nat }
 import ./entries { Entry }
+import ./grammar
 import ./reports { Listing }
 
 // Each file's highest-numbered line, by folder and then by name.
@@ -21,6 +22,11 @@ pub fn complete_lines(contents: [u8]) -> [u8] {
 }
 
 pub fn read(contents: [u8]) -> History {
+  // Even a first line that was cut short has to look like a ledger's, since it will be erased.
+  if not contents.is_empty() and not begins_with_folder(contents) {
+    fail Malformed { line_number: 1 }
+  }
+
   var history = History(), used = Set<(Text, Text, Nat)>(), line_number = 0, rest = contents
   while rest.cut('\n') is (line, some(after)) {
     line_number += 1
@@ -35,6 +41,10 @@ pub fn read(contents: [u8]) -> History {
   }
 
   history
+}
+
+fn begins_with_folder(contents: [u8]) -> Bool {
+  contents.cut('/').0.utf8() is some(folder) and grammar.parse_name(folder) is not none
 }
 
 fn History.add(edit self, take entry: Entry) {

@@ -22,10 +22,16 @@ test "namesakes in two folders have their own numbers" {
   expect history.remembered("b").is_empty() and history.remembered("c").is_empty()
 }
 
-test "a last line without LF is ignored, whatever it holds" {
+test "a last line without LF is ignored, even if it looks whole" {
   whole = each("", "a/r 1 1:1 rejected\n")
-  contents = whole + each("", "a/r 2 1:1 failed", "a/r 1 1:1 rejected", "a/", "é\r")
+  contents = whole + each("", "a/r 2 1:1 failed", "a/r 1 1:1 rejected", "a/", "a", "a/é\r")
   expect read(contents) == read(whole) and complete_lines(contents) == whole.bytes
+}
+
+test "a line without LF or a FOLDER is ignored only if it isn't the first" {
+  (whole, rest) = ("a/r 1 1:1 rejected\n", each("é\r", "/r", "a b/r"))
+  expect read(whole + rest) == read(whole) and complete_lines(whole + rest) == whole.bytes
+  expect read(rest) fails Malformed { line_number: 1 }
 }
 
 test "the first line that's wrong or repeats a number is the one reported" {
