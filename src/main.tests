@@ -798,3 +798,37 @@ test "after a complete line, any text without LF counts as cut short" with scena
       == complete(["east/r 1 100:1 earlier published Ruiz 60", "total 0 published 0"])
   })
 }
+
+test "a ledger that's changed between two outcomes gets no more, and is reported" with scenarios {
+  lines: List<Str> = [
+    "scan e 0 ok a=1:1 b=1:1 c=1:1",
+    "scan e 0 ok a=1:1 b=1:1 c=1:1",
+    "parse e a 1:1 0 ok Ito 45",
+    "parse e b 1:1 900 ok Kim 50",
+    "parse e c 1:1 0 ok Lee 55",
+  ]
+  (a, b) = ("e/a 1 1:1 published Ito 45", "e/b 1 1:1 published Kim 50")
+  change = each("replace", "rename", "remove", "cut")
+  with_scenario(lines, () => {
+    process = start_command("--ledger l --workers 1 s.txt")
+    _ = tasks.sleep(800ms)
+    expect read_file("l") == as_text([a])
+    main_host()
+      .run_function(
+        () => match change {
+          "replace" => io.save("l", io.read("l"))
+          "rename" => io.rename("l", "l.old")
+          "remove" => io.remove("l")
+          else => io.open_to_write("l").resize(9)
+        } catch e {
+          panic("{e}")
+        }
+      )
+
+    left = read_file("l")
+    expect process.wait_for_exit(1s) == 3
+    expect process.stderr() == "ledger lost: changed during the run\n"
+    expect process.stdout() == as_text([a, b, "e/c 1 1:1 stopped", "total 3 published 2"])
+    expect read_file("l") == left
+  })
+}
