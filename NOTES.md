@@ -24,6 +24,7 @@ None.
 14. Once the run has been told to stop, no parse or publish call begins, even if it was busy or
     suspended.
 15. A refused file is left as it was, and a real ledger that a crash cut at any byte still opens.
+16. A run that finds its ledger changed adds nothing more to it, and says so.
 
 ## Other rules
 - A version that's canceled twice keeps the first reason, so one that's withdrawn just before a stop

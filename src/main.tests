@@ -1,4 +1,6 @@
 // These tests run the real main on a simulated machine. They include the spec's examples.
+import file_details
+import random
 import sim
 import tasks
 import unix { SignalKind }
@@ -830,5 +832,72 @@ test "a ledger that's changed between two outcomes gets no more, and is reported
     expect process.stderr() == "ledger lost: changed during the run\n"
     expect process.stdout() == as_text([a, b, "e/c 1 1:1 stopped", "total 3 published 2"])
     expect read_file("l") == left
+  })
+}
+
+// What another program may do to the ledger, l.
+type Meddling = save_copy | remove | move_away | move_back | cut | extend | overwrite | link | look
+
+fn meddle(meddling: Meddling) {
+  main_host()
+    .run_function(() => try_to_meddle(meddling) catch e { expect e.reason is :missing | :exists })
+}
+
+fn try_to_meddle(meddling: Meddling) {
+  match meddling {
+    :save_copy => io.save("l", io.read("l"))
+    :remove => io.remove("l")
+    :move_away => io.rename("l", "away")
+    :move_back => io.rename("away", "l")
+    :cut => io.open_to_write("l", create: false).resize(max(io.read("l").size - 2, 0))
+    :extend => io.open_to_write("l", create: false).add("x\n")
+    :overwrite => io.open_to_write("l", create: false).write_at(0, io.read("l"))
+    :link => file_details.make_hard_link("l", "away")
+    :look => io.copy_file("l", "copy")
+  }
+}
+
+// Four reports, which one worker rejects a second apart.
+const four_rejections: List<Str> = [
+  "scan e 0 ok r0=1:1 r1=1:1 r2=1:1 r3=1:1",
+  "scan e 0 ok r0=1:1 r1=1:1 r2=1:1 r3=1:1",
+  "parse e r0 1:1 1000 bad",
+  "parse e r1 1:1 1000 bad",
+  "parse e r2 1:1 1000 bad",
+  "parse e r3 1:1 1000 bad",
+]
+
+const one_at_a_time = "--ledger l --interval 0 --workers 1 --deadline 2000 s.txt"
+
+// P14. `opened` is a second name for the file that the run opens.
+test "whatever is done to the ledger, each line gets there or its loss is reported" with scenarios {
+  set_time_limit(120s)
+  var rng = random.new(each(0..150))
+  with_scenario(four_rejections, () => {
+    write_file("l", "e/z 1 1:1 failed\n")
+    main_host()
+      .run_function(() => file_details.make_hard_link("l", "opened") catch e { panic("{e}") })
+    process = start_command(one_at_a_time)
+    _ = tasks.sleep(500ms)
+
+    var is_lost = false
+    for outcome in 0..4 {
+      left_by_run = read_file("opened")?.size
+      for _ in 0..rng.below(4) { meddle(Meddling.all[rng.below(Meddling.all.size)]) }
+      (named, opened) = (read_file("l"), read_file("opened"))
+      is_same =
+        main_host().run_function(() => io.is_same_file("l", "opened") catch e { panic("{e}") })
+      is_lost = is_lost or not is_same or opened?.size != left_by_run
+
+      _ = tasks.sleep(1s)
+      if is_lost {
+        expect process.exit_code() == 3 and (read_file("l"), read_file("opened")) == (named, opened)
+      } else {
+        expect read_file("l") == named.map(text => text + "e/r{outcome} 1 1:1 rejected\n")
+      }
+    }
+
+    expect process.stderr()
+      == if is_lost { "ledger lost: changed during the run\n" } else { "incomplete\n" }
   })
 }
