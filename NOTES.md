@@ -43,11 +43,14 @@ None.
 - If the list can't be written, standard error gets `output lost: REASON` and the exit code is 3. If
   the ledger was lost too, its message follows on a second line.
 - A NUMBER in the ledger may have any number of digits.
-- A ledger's cut-short last line is removed before watching starts, even if no line is then added.
+- A ledger's cut-short last line is removed before watching starts, even if no line is then added,
+  unless the ledger was changed while it was being read. Nothing is said of it.
 - A worker takes no new version until its last one's line is in the ledger.
 - After a failed write, the run adds nothing more to the ledger. What that write got in stays.
 - A signal while the ledger is being read ends the run with an empty list, and exit code 0,
   unless the ledger is refused within the next quarter of a second.
 - A run holds an flock on its ledger, so any other program that holds one makes it busy. A ledger
   that can't be locked at all is a `bad ledger`.
-- A run keeps to the file that it opened, even if that's renamed or removed meanwhile.
+- A ledger whose path can no longer be followed, for lack of permission or a loop of links, counts
+  as changed.
+- Output that's redirected into the ledger isn't refused.

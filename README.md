@@ -49,6 +49,14 @@ A last line that a crash cut short is removed. A file that isn't a ledger is ref
 was. But if it has no LF, a lone word still passes for a cut-short line and is erased, as is any
 text that begins with a word and a `/`.
 
+If the ledger is replaced, renamed, removed, cut or added to during a run, the run stops when it
+next has a line to add, with `ledger lost: changed during the run` and exit code 3. An edit in place
+that keeps the length goes unnoticed, and so may a change during or after the last write. Reading,
+copying, touching or linking to the ledger is harmless.
+
+Don't redirect the program's output into its ledger. `>> FILE` adds the list, so the next run refuses
+the ledger, and `> FILE` erases it as well.
+
 ## How it's laid out
 - **Decisions:** `sightings`, `picking` and `steps` in src/ are the spec's three pure functions.
 - **State:** `watches` remembers one folder, `schedule` follows every version, and `summary` writes
@@ -125,11 +133,15 @@ text that begins with a word and a `/`.
   other version of that file in the run has it. A cut-short last line is removed only after the
   ledger has been read without fault, and that removes no complete line. Nothing outside
   src/ledger.stet changes a file.
+- **Part of P14:** Before each write, FILE is looked up. The write goes ahead only if that finds the
+  file on record, longer than its first length by just what this run has written. Otherwise it's
+  reported as failed.
 
-The rest of P7 to P9 is only tested:
+The rest of P7 to P9 and P14 is only tested:
 - reading the ledger's lines, refusing bad ones, and passing them on to the watches and the schedule
 - that every outcome becomes the right line, at the file's end, before the run is over
 - that a failed write is noticed, and that no complete line is overwritten or lost in another way
+- that the right file and first length are recorded, that harmless uses pass, and the message
 - the lock that keeps a second run out
 
 **Where the proofs stop.** They say nothing of time or of waking tasks. So it's only tested that
@@ -159,12 +171,14 @@ that the program ends, or never panics.
   a second run on the same ledger.
 - **P13** is checked on generated ledgers, cut at every byte or damaged, and on generated files with
   no LF, which are erased only if they begin like a ledger's line.
+- **P14** is checked on drawn mixes of harmful and harmless changes between a run's outcomes.
 - The options and their limits, the scenario's grammar, the exit codes and the spec's examples have
   plain tests.
 - Scripts in test/ try the built program with real signals as it reads, watches and prints, with
   200,000 folders at once and with 200,000 files. They try a ledger with a real lock, a kill and a
   failed write, and with 200,000 files. They try the retry wait on the real clock, and with as many.
-  They stop it while it's suspended, over many runs, and while it's busy with a million names.
+  They stop it while it's suspended, over many runs, and while it's busy with a million names. They
+  change its ledger, and the links and folders that lead there, between two outcomes.
 
 ## What's checked at run time
 The program can use only the files and folders that its command line names. It panics rather than

@@ -61,3 +61,11 @@ test "a file that's refused is left as it was" (seed: Int, damage: List<u8>) {
   (refusal, after) = open_holding(contents)
   expect refusal is some(:malformed(_)) and after == contents
 }
+
+test "a ledger that's moved while it's read is neither cut nor added to" {
+  Fs.write_file("l", "a/r 1 1:1 failed\na/r 2")
+  for _ in 0..2 { FileInfo.stat.answer_next(:failed(:missing)) }
+  :opened(ledger, _) = open("l") else panic("what was read is sound")
+  expect ledger.add("a/s 1 1:1 failed\n", 0) fails Changed {}
+  expect io.read_text("l") == "a/r 1 1:1 failed\na/r 2"
+}

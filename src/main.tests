@@ -867,7 +867,14 @@ const four_rejections: List<Str> = [
   "parse e r3 1:1 1000 bad",
 ]
 
-const one_at_a_time = "--ledger l --interval 0 --workers 1 --deadline 2000 s.txt"
+fn on_host<R>(work: fn() -> R fails io.Error) -> R {
+  main_host().run_function(() => work() catch e { panic("{e}") })
+}
+
+// Unlike `read_file`, this finds a file by any of its hard links.
+fn text_at(path: Path) -> Text? {
+  on_host(() => if io.exists(path) { some(io.read_text(path)) } else { none })
+}
 
 // P14. `opened` is a second name for the file that the run opens.
 test "whatever is done to the ledger, each line gets there or its loss is reported" with scenarios {
@@ -875,25 +882,23 @@ test "whatever is done to the ledger, each line gets there or its loss is report
   var rng = random.new(each(0..150))
   with_scenario(four_rejections, () => {
     write_file("l", "e/z 1 1:1 failed\n")
-    main_host()
-      .run_function(() => file_details.make_hard_link("l", "opened") catch e { panic("{e}") })
-    process = start_command(one_at_a_time)
+    on_host(() => file_details.make_hard_link("l", "opened"))
+    process = start_command("--ledger l --interval 0 --workers 1 --deadline 2000 s.txt")
     _ = tasks.sleep(500ms)
 
     var is_lost = false
     for outcome in 0..4 {
-      left_by_run = read_file("opened")?.size
+      left_by_run = text_at("opened") else panic("nothing removes that name")
       for _ in 0..rng.below(4) { meddle(Meddling.all[rng.below(Meddling.all.size)]) }
-      (named, opened) = (read_file("l"), read_file("opened"))
-      is_same =
-        main_host().run_function(() => io.is_same_file("l", "opened") catch e { panic("{e}") })
-      is_lost = is_lost or not is_same or opened?.size != left_by_run
+      (named, opened) = (text_at("l"), text_at("opened"))
+      is_same = on_host(() => io.is_same_file("l", "opened"))
+      is_lost = is_lost or not is_same or opened?.size != left_by_run.size
 
       _ = tasks.sleep(1s)
       if is_lost {
-        expect process.exit_code() == 3 and (read_file("l"), read_file("opened")) == (named, opened)
+        expect process.exit_code() == 3 and (text_at("l"), text_at("opened")) == (named, opened)
       } else {
-        expect read_file("l") == named.map(text => text + "e/r{outcome} 1 1:1 rejected\n")
+        expect text_at("l") == opened.map(text => text + "e/r{outcome} 1 1:1 rejected\n")
       }
     }
 

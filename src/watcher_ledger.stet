@@ -32,21 +32,30 @@ fn keep_ledger(ledger: Ledger) {
       }
   }
 
-  claim before Ledger.add(_, lines) {
+  claim before Ledger.add(_, lines, _) {
     Ledger.add.calls.size + 1 == Versions.ended_after.calls.size
       and last Versions.ended_after returned ended
       and lines == entries.lines(ended)
   }
 
-  // A failed write is the last, and stops the run (R19).
-  claim before Ledger.add(_, _) { not Ledger.add failed _ }
-  claim after Ledger.add(_, _) failed _ { Versions.stop called and Writing.give_up called }
+  // Each write expects the length that the last one left (R22).
+  claim before Ledger.add(_, _, size) {
+    if last Ledger.add(_, lines, previous) returned _ {
+      size == previous + lines.size
+    } else {
+      size == 0
+    }
+  }
 
-  var lines_added = 0
+  // A failed write is the last, and stops the run (R19).
+  claim before Ledger.add(_, _, _) { not Ledger.add failed _ }
+  claim after Ledger.add(_, _, _) failed _ { Versions.stop called and Writing.give_up called }
+
+  var lines_added = 0, bytes_added = 0
   while work_changed.wait_until(() => Versions.ended_count() > lines_added) {
     ended = Versions.ended_after(lines_added)
     lines = entries.lines(ended)
-    tasks.cancel_when(() => ledger.add(lines), wait_out_stop) catch e {
+    tasks.cancel_when(() => ledger.add(lines, bytes_added), wait_out_stop) catch e {
       Versions.stop()
       Writing.give_up("{e}")
       announce_changes()
@@ -55,6 +64,7 @@ fn keep_ledger(ledger: Ledger) {
     }
 
     lines_added += ended.size
+    bytes_added += lines.size
     Writing.advance(lines_added)
     ledger_changed.wake_all()
   }

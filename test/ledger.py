@@ -108,6 +108,25 @@ def a_failed_write_stops_the_run():
     expect_next_run_finishes("full", names)
 
 
+def a_change_amid_constant_writes_is_noticed():
+    """Some of these fall between a write's check and the write. It mustn't put the length right by
+    filling in what was cut, or by overwriting what was added."""
+    write_scenario(NAMES[:50_000])
+    extra = "z/r 1 1:1 failed"
+    for attempt in range(30):
+        path = f"changed-{attempt}"
+        process = start(path)
+        wait_for_a_line(process, path)
+        with open(path, "a") as file:
+            if attempt % 2:
+                file.write(f"{extra}\n")
+            else:
+                file.truncate(0)
+        exit_code, _, errors = finish(process)
+        assert (exit_code, errors) == (3, "ledger lost: changed during the run\n"), (path, exit_code)
+        assert whole_lines(path).count(extra) == attempt % 2
+
+
 def a_stop_records_a_long_queue_promptly():
     write_scenario(NAMES, parse="0 silent")
     with open("s.txt", "a") as file:
@@ -124,4 +143,5 @@ only_a_regular_file_will_do()
 a_link_is_followed()
 a_killed_run_leaves_its_lines_and_no_lock()
 a_failed_write_stops_the_run()
+a_change_amid_constant_writes_is_noticed()
 a_stop_records_a_long_queue_promptly()
