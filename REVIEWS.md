@@ -1,5 +1,8 @@
 # Reviews
 
+Nothing below is still open. The late stop, the erased file and the ledger that's replaced or cut
+during a run have been fixed. The owner settled the other questions as the program behaved.
+
 ## 2027-01-06, at 44061b5
 
 ### Bug: a report is published after SIGINT or SIGTERM, if the program is busy or suspended
