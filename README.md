@@ -133,15 +133,14 @@ the ledger, and `> FILE` erases it as well.
   other version of that file in the run has it. A cut-short last line is removed only after the
   ledger has been read without fault, and that removes no complete line. Nothing outside
   src/ledger.stet changes a file.
-- **Part of P14:** Before each write, FILE is looked up. The write goes ahead only if that finds the
-  file on record, longer than its first length by just what this run has written. Otherwise it's
-  reported as failed.
+- **Part of P14:** A write goes ahead only if a look-up just before it finds the file on record, at
+  its first length plus what this run has written. Otherwise it's reported as failed.
 
 The rest of P7 to P9 and P14 is only tested:
 - reading the ledger's lines, refusing bad ones, and passing them on to the watches and the schedule
 - that every outcome becomes the right line, at the file's end, before the run is over
 - that a failed write is noticed, and that no complete line is overwritten or lost in another way
-- that the right file and first length are recorded, that harmless uses pass, and the message
+- that the right path, file and first length are used, that harmless uses pass, and the message
 - the lock that keeps a second run out
 
 **Where the proofs stop.** They say nothing of time or of waking tasks. So it's only tested that
