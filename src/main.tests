@@ -7,21 +7,7 @@ import unix { SignalKind }
 import server/scenarios {
   CommandResult, main_host, read_file, run_command, set_disk_fault, start_command, write_file,
 }
-
-// Runs a scene on a machine whose s.txt has these lines.
-fn with_scenario(lines: [Str], scene: fn()) {
-  scenarios.run(main, autostart: false, files: [("s.txt", as_text(lines))], scene)
-}
-
-fn as_text(lines: [Str]) -> Text { lines.map(line => "{line}\n").join("") }
-
-fn complete(lines: [Str]) -> CommandResult { CommandResult { stdout: as_text(lines) } }
-
-fn incomplete(lines: [Str]) -> CommandResult {
-  CommandResult { exit_code: 1, stdout: as_text(lines), stderr: "incomplete\n" }
-}
-
-fn refused(message: Str) -> CommandResult { CommandResult { exit_code: 2, stderr: "{message}\n" } }
+import ./scenes { as_text, complete, incomplete, one_report, refused, two_reports, with_scenario }
 
 test "a settled report is published" with scenarios {
   lines: List<Str> = [
@@ -216,13 +202,6 @@ test "a signal stops the run, and more of them do nothing" with scenarios {
       == as_text(["e/a 1 1:1 published Ito 45", "e/b 1 1:1 stopped", "total 2 published 1"])
   })
 }
-
-const two_reports: List<Str> = [
-  "scan w 0 ok p=5:1 q=6:1",
-  "scan w 0 ok p=5:1 q=6:1",
-  "parse w p 5:1 0 ok Lee 70",
-  "parse w q 6:1 0 ok Kim 65",
-]
 
 test "a run goes on from each file's highest line in the ledger" with scenarios {
   lines: List<Str> = [
@@ -527,130 +506,6 @@ test "two runs at once never both ingest a report" with scenarios {
   })
 }
 
-test "a retry wait may be longer than the deadline" with scenarios {
-  lines: List<Str> = [
-    "scan east 0 ok a=10:1",
-    "scan east 0 ok a=10:1",
-    "parse east a 10:1 0 fail",
-    "parse east a 10:1 100 ok Ruiz 55",
-    "publish east a 10:1 0 silent",
-    "publish east a 10:1 100 ok",
-  ]
-  with_scenario(lines, () => {
-    expect run_command("--retry-wait 500 --deadline 300 s.txt")
-      == complete(["east/a 1 10:1 published Ruiz 55", "total 1 published 1"])
-  })
-}
-
-test "a version keeps its worker while it waits, and the other workers carry on" with scenarios {
-  lines: List<Str> = [
-    "scan east 0 ok a=10:1 b=20:1",
-    "scan east 0 ok a=10:1 b=20:1",
-    "scan east 0 ok a=10:1",
-    "parse east a 10:1 0 fail",
-    "parse east a 10:1 0 ok Ruiz 55",
-    "parse east b 20:1 0 ok Sato 60",
-  ]
-  with_scenario(lines, () => {
-    expect run_command("--workers 1 --retry-wait 900 s.txt") == complete([
-      "east/a 1 10:1 published Ruiz 55",
-      "east/b 1 20:1 withdrawn",
-      "total 2 published 1",
-    ])
-    expect run_command("--workers 2 --retry-wait 900 s.txt") == complete([
-      "east/a 1 10:1 published Ruiz 55",
-      "east/b 1 20:1 published Sato 60",
-      "total 2 published 2",
-    ])
-  })
-}
-
-test "the retry wait runs from a timeout, and not from the call's start" with scenarios {
-  lines: List<Str> = [
-    "scan east 0 ok a=10:1 b=20:1",
-    "scan east 0 ok a=10:1 b=20:1",
-    "scan east 0 ok a=10:1 b=20:1",
-    "scan east 0 ok a=10:1 b=20:1",
-    "scan east 0 ok a=10:1",
-    "parse east a 10:1 0 ok Ruiz 55",
-    "publish east a 10:1 0 silent",
-    "publish east a 10:1 0 ok",
-    "parse east b 20:1 0 ok Sato 60",
-  ]
-  with_scenario(lines, () => {
-    expect run_command("--workers 1 --deadline 600 --retry-wait 600 s.txt") == complete([
-      "east/a 1 10:1 published Ruiz 55",
-      "east/b 1 20:1 withdrawn",
-      "total 2 published 1",
-    ])
-  })
-}
-
-test "the retry wait doesn't grow, and doesn't follow the last try" with scenarios {
-  lines: List<Str> = [
-    "scan east 0 ok a=10:1 b=20:1",
-    "scan east 0 ok a=10:1 b=20:1",
-    "scan east 0 ok a=10:1 b=20:1",
-    "scan east 0 ok a=10:1 b=20:1",
-    "scan east 0 ok a=10:1 b=20:1",
-    "scan east 0 ok a=10:1 b=20:1",
-    "scan east 0 ok a=10:1",
-    "parse east a 10:1 0 fail",
-    "parse east b 20:1 0 ok Sato 60",
-  ]
-  with_scenario(lines, () => {
-    expect run_command("--workers 1 --tries 3 --retry-wait 600 s.txt") == incomplete([
-      "east/a 1 10:1 failed",
-      "east/b 1 20:1 published Sato 60",
-      "total 2 published 1",
-    ])
-  })
-}
-
-test "first calls, rejections and failed scans have no retry wait" with scenarios {
-  lines: List<Str> = [
-    "scan east 0 fail",
-    "scan east 0 ok a=10:1 b=20:1 c=30:1",
-    "scan east 0 ok a=10:1 b=20:1 c=30:1",
-    "parse east a 10:1 0 ok Ruiz 55",
-    "parse east b 20:1 0 bad",
-    "parse east c 30:1 0 ok Sato 57",
-  ]
-  with_scenario(lines, () => {
-    expect run_command("--retry-wait 3600000 --interval 100 s.txt") == incomplete([
-      "east/a 1 10:1 published Ruiz 55",
-      "east/b 1 20:1 rejected",
-      "east/c 1 30:1 rejected",
-      "total 3 published 1",
-    ])
-  })
-}
-
-test "with a retry wait of 0, a call is repeated at once" with scenarios {
-  lines: List<Str> = [
-    "scan east 0 ok a=10:1 b=20:1",
-    "scan east 0 ok a=10:1 b=20:1",
-    "scan east 0 ok a=10:1",
-    "parse east a 10:1 0 ok Ruiz 55",
-    "publish east a 10:1 0 fail",
-    "parse east b 20:1 0 ok Sato 60",
-  ]
-  with_scenario(lines, () => {
-    expect run_command("--retry-wait 0 --workers 1 s.txt") == incomplete([
-      "east/a 1 10:1 unpublished",
-      "east/b 1 20:1 published Sato 60",
-      "total 2 published 1",
-    ])
-  })
-}
-
-test "a retry wait of more than an hour is refused" with scenarios {
-  lines: List<Str> = ["scan east 0 ok a=10:1"]
-  with_scenario(lines, () => {
-    expect run_command("--retry-wait 3600001 s.txt") == refused("bad option: --retry-wait")
-  })
-}
-
 test "a signal ends the retry waits, and the ledger gets their outcomes" with scenarios {
   lines: List<Str> = [
     "scan e 0 ok a=1:1 b=1:1 c=1:1",
@@ -760,12 +615,6 @@ test "a suspended run still takes in what fell due before its stop line, but mak
     ])
   })
 }
-
-const one_report: List<Str> = [
-  "scan east 0 ok r=100:1",
-  "scan east 0 ok r=100:1",
-  "parse east r 100:1 0 ok Ruiz 55",
-]
 
 test "another kind of file isn't taken for a ledger that was cut short" with scenarios {
   before = each(`{"club":"east"}`, "see east/r before Friday")
