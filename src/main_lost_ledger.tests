@@ -19,6 +19,7 @@ const four_rejections: List<Str> = [
 // What another program may do to the ledger, l.
 type Meddling = save_copy | remove | move_away | move_back | cut | extend | overwrite | link | look
 
+// Runs `work` as another program on the simulated machine. If it fails, so does the test.
 fn on_host<R>(work: fn() -> R fails io.Error) -> R {
   main_host().run_function(() => work() catch e { panic("{e}") })
 }
@@ -29,11 +30,6 @@ fn text_at(path: Path) -> Text? {
 }
 
 fn meddle(meddling: Meddling) {
-  main_host()
-    .run_function(() => try_to_meddle(meddling) catch e { expect e.reason is :missing | :exists })
-}
-
-fn try_to_meddle(meddling: Meddling) {
   match meddling {
     :save_copy => io.save("l", io.read("l"))
     :remove => io.remove("l")
@@ -45,6 +41,11 @@ fn try_to_meddle(meddling: Meddling) {
     :link => file_details.make_hard_link("l", "away")
     :look => io.copy_file("l", "copy")
   }
+}
+
+// Earlier meddling may have taken away a name that this needs, or used one that it would create.
+fn meddle_if_possible(meddling: Meddling) {
+  meddle(meddling) catch io.Error { reason: :missing | :exists, .. } {}
 }
 
 // ## A write that fails
@@ -120,23 +121,12 @@ test "a ledger that's changed between two outcomes gets no more, and is reported
     "parse e c 1:1 0 ok Lee 55",
   ]
   (a, b) = ("e/a 1 1:1 published Ito 45", "e/b 1 1:1 published Kim 50")
-  change = each("replace", "rename", "remove", "cut")
+  meddling: Meddling = each(:save_copy, :move_away, :remove, :cut)
   with_scenario(lines, () => {
     process = start_command("--ledger l --workers 1 s.txt")
     _ = tasks.sleep(800ms)
     expect read_file("l") == as_text([a])
-    main_host()
-      .run_function(
-        () => match change {
-          "replace" => io.save("l", io.read("l"))
-          "rename" => io.rename("l", "l.old")
-          "remove" => io.remove("l")
-          else => io.open_to_write("l").resize(9)
-        } catch e {
-          panic("{e}")
-        }
-      )
-
+    on_host(() => meddle(meddling))
     left = read_file("l")
     expect process.wait_for_exit(1s) == 3
     expect process.stderr() == "ledger lost: changed during the run\n"
@@ -158,7 +148,11 @@ test "whatever is done to the ledger, each line gets there or its loss is report
     var is_lost = false
     for outcome in 0..4 {
       left_by_run = text_at("opened") else panic("nothing removes that name")
-      for _ in 0..rng.below(4) { meddle(Meddling.all[rng.below(Meddling.all.size)]) }
+      for _ in 0..rng.below(4) {
+        meddling = Meddling.all[rng.below(Meddling.all.size)]
+        on_host(() => meddle_if_possible(meddling))
+      }
+
       (named, opened) = (text_at("l"), text_at("opened"))
       is_same = on_host(() => io.is_same_file("l", "opened"))
       is_lost = is_lost or not is_same or opened?.size != left_by_run.size
