@@ -8,89 +8,13 @@ import sim
 import sockets { FakeSignals }
 import system { FakeDisk }
 import tasks
-import ./history { History }
 import ./ledger { Ledger }
-import ./outside { Outside }
-import ./player { Player, Replies, Unused }
-import ./reports { Listing, Report, Sighting, Version }
+import ./playback { Event, record }
+import ./reports { Listing, Version }
 import ./samples { Past, Sample }
 import ./scenario { Scenario }
-import ./signals { Latch, Signaled, StopOnSignal }
 import ./summary { Summary }
 import ./watcher { Settings }
-
-type Event =
-  | listed(Text, Listing)
-  | parse_began(Version)
-  | publish_began(Version)
-  | call_ended(Version)
-  | call_failed(Version, MonotonicTime)
-  | published(Version, Report)
-  | stop(MonotonicTime)
-  | time_passed(MonotonicTime)
-
-type EventList { events: List<Event> = [], latest: MonotonicTime? = none }
-
-fn EventList.add(edit self, take event: Event, now: MonotonicTime) {
-  if @latest != now { @events.push(:time_passed(now)) }
-  @latest = now
-  @events.push(event)
-}
-
-fn EventList.all(self) -> List<Event> { @events }
-
-shared port Events = EventList { add, all }
-
-fn note(take event: Event) { Events.add(event, Clock.monotonic()) }
-
-type Recorder {}
-
-Recorder is Outside {
-  forward check_for_stop
-
-  fn scan(self, folder: Str) -> Outside.scan {
-    answer = Outside.scan(folder)
-    if answer is :listed(listing) { note(:listed(folder, listing)) }
-    answer
-  }
-
-  fn parse(self, version: Version) -> Outside.parse {
-    note(:parse_began(version))
-    answer = Outside.parse(version)
-    note(:call_ended(version))
-    if answer is not :parsed(_) | :bad { note(:call_failed(version, Clock.monotonic())) }
-    answer
-  }
-
-  fn publish(self, version: Version, report: Report) -> Outside.publish {
-    note(:publish_began(version))
-    answer = Outside.publish(version, report)
-    if answer is :published { note(:published(version, report)) }
-    note(:call_ended(version))
-    if answer is not :published { note(:call_failed(version, Clock.monotonic())) }
-    answer
-  }
-
-  fn wait_for_stop(self) -> Outside.wait_for_stop {
-    answer = Outside.wait_for_stop()
-    if answer is :requested { note(:stop(Clock.monotonic())) }
-    answer
-  }
-}
-
-fn record(sample: Sample) -> (Summary, List<Event>) {
-  record_with(sample, Frozen.of(History()), none)
-}
-
-fn record_with(sample: Sample, past: Frozen<History>, kept: Ledger?) -> (Summary, List<Event>) {
-  with Replies = Unused { scenario: sample.scenario }, Outside = Player(), Events = EventList {} {
-    summary = with Outside = Recorder {} {
-      watcher.run(sample.scenario.scans.keys(), sample.settings, past, kept)
-    }
-
-    (summary, Events.all())
-  }
-}
 
 // The versions that these events accept, and those of them whose runs are still unbroken.
 fn versions_after(events: [Event]) -> (List<Version>, List<Version>) {
@@ -288,25 +212,21 @@ fn record_stalled(
   var sender = FakeSignals.new()
   if is_signal { sender.after(delay, :term) }
   scenario = Scenario { ..sample.scenario, stop_after: if is_signal { none } else { delay } }
-  with Signals = take sender, Replies = Unused { scenario }, Events = EventList {} {
-    summary = with Outside = Player(), Signaled = Latch {} {
-      sockets.receive_signals([:term], signals => with Outside = StopOnSignal { signals } {
-        with Outside = Recorder {} { run_stalled(sample, stall) }
-      })
-    }
-
-    (summary, Events.all())
+  with Signals = take sender {
+    sockets.receive_signals(
+      [:term],
+      received => tasks.cancel_when(
+        () => record(Sample { ..sample, scenario }, received: received),
+        () => hold_up(stall),
+      ),
+    )
   }
 }
 
-fn run_stalled(sample: Sample, stall: Stall) -> Summary {
-  tasks.cancel_when(
-    () => watcher.run(sample.scenario.scans.keys(), sample.settings, Frozen.of(History())),
-    () => {
-      if tasks.sleep(stall.after) is :woke { sim.block_core(stall.length) }
-      _ = tasks.sleep(forever)
-    },
-  )
+// Returns only when it's canceled, so that it doesn't end the run.
+fn hold_up(stall: Stall) {
+  if tasks.sleep(stall.after) is :woke { sim.block_core(stall.length) }
+  _ = tasks.sleep(forever)
 }
 
 // P12, going by when the run was told to stop, and not by when it heard.
@@ -400,7 +320,7 @@ test "the ledger's promises hold however tasks are ordered and delayed" (seed: I
   Fs.files["l"] = copy "{before}a/r 1".bytes
   :opened(kept, history) = ledger.open("l") else panic("the ledger is sound")
   held: Ledger? = take kept
-  (summary, events) = simulate(only: [], () => record_with(sample, history, held))
+  (summary, events) = simulate(only: [], () => record(sample, history, held))
   expect_ledger_gains_the_list(before, io.read_text("l"), summary)
   expect_remembered_files_are_left_alone(events, past)
   expect_running_is_limited(events, sample.settings.workers)

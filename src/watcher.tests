@@ -1,23 +1,20 @@
 // These tests play scenarios in simulated time, so each knows exactly when its run ends.
 import sim
 import ./model { Turn }
-import ./player { Player, Replies, Unused }
-import ./samples
-import ./scenario { Scenario }
+import ./playback
+import ./samples { Sample }
+import ./scenario
 
-// Returns the final list, with a last line that says how long the run took. `lines` is the ledger.
-fn play(script: [Str], settings: Settings = Settings {}, lines: Str = "") -> List<Text> {
-  play_scenario(scenario.read(script.join("\n")), settings, lines)
+// Returns the final list, with a last line that says how long the run took.
+fn play(script: [Str], settings: Settings = Settings {}, ledger_text: Str = "") -> List<Text> {
+  play_sample(Sample { scenario: scenario.read(script.join("\n")), settings }, ledger_text)
 }
 
-fn play_scenario(played: Scenario, settings: Settings, lines: Str = "") -> List<Text> {
+fn play_sample(sample: Sample, ledger_text: Str = "") -> List<Text> {
   sim.set_max_delay(0ms)
-  folders = played.scans.keys()
   start = Clock.monotonic()
-  with Replies = Unused { scenario: played }, Outside = Player() {
-    text = run(folders, settings, Frozen.of(history.read(lines))).text()
-    text.lines().map(line => Text(line)) + ["took {(Clock.monotonic() - start).ms()}"]
-  }
+  (summary, _) = playback.record(sample, Frozen.of(history.read(ledger_text)))
+  summary.text().lines().map(line => Text(line)) + ["took {(Clock.monotonic() - start).ms()}"]
 }
 
 test "the interval runs from a scan's end, and folders don't wait for each other" {
@@ -255,7 +252,7 @@ test "every worker is used, and no more, up to the limit of 64" {
   files = List.filled_by(64, number => "f{number}")
   scan = "scan a 0 ok {files.map(name => "{name}=1:1").join(" ")}"
   script = [scan, scan] + files.map(name => "parse a {name} 1:1 100 ok Ito 45")
-  lines = play_scenario(scenario.read(script.join("\n")), Settings { interval: 0ms, workers })
+  lines = play(script.map(line => line[..]), Settings { interval: 0ms, workers })
   expect lines.last_items(2) == ["total 64 published 64", "took {100 * 64.ceil_div(workers)}"]
 }
 
@@ -283,7 +280,7 @@ test "only the first successful scan decides whether a remembered file is listed
       "scan a 0 ok r=3:3 s=1:1 t=1:1",
       "scan b 0 fail",
     ],
-    lines: "a/r 9 1:1 rejected\na/s 1 1:1 rejected\na/t 2 1:1 rejected\nb/r 1 1:1 rejected\n",
+    ledger_text: "a/r 9 1:1 rejected\na/s 1 1:1 rejected\na/t 2 1:1 rejected\nb/r 1 1:1 rejected\n",
   )
     == [
       "a/r 9 1:1 earlier rejected",
@@ -299,9 +296,7 @@ test "only the first successful scan decides whether a remembered file is listed
 // A scenario can't break a call, but a real folder could.
 test "a scan that breaks counts as a failure" {
   for _ in 0..3 { Outside.scan.answer_next(:malformed) }
-  with Replies = Unused { scenario: scenario.read("scan a 0 ok") }, Outside = Player() {
-    expect run(["a"], Settings {}, Frozen.of(History())).text() == "a/ lost\ntotal 0 published 0\n"
-  }
+  expect play(["scan a 0 ok"]) == ["a/ lost", "total 0 published 0", "took 600"]
 }
 
 test "the list and the running time match a plain model's" {
@@ -311,7 +306,7 @@ test "the list and the running time match a plain model's" {
   for seed in 0..800 {
     sample = samples.make(seed, grain: 1, has_wait)
     expected = model.predict(sample.scenario, sample.settings) else continue
-    expect (seed, play_scenario(sample.scenario, sample.settings)) == (seed, expected.lines)
+    expect (seed, play_sample(sample)) == (seed, expected.lines)
     compared += 1
     for word in expected.lines.join(" ").words() { words.add(word) }
     turns.extend(expected.turns.keys())
@@ -333,7 +328,7 @@ test "the list and the running time match a plain model's" {
 test "the plain model agrees for any seed" (seed: Int) {
   sample = samples.make(seed, grain: 1, has_wait: each(false, true))
   expected = model.predict(sample.scenario, sample.settings) else return
-  expect play_scenario(sample.scenario, sample.settings) == expected.lines
+  expect play_sample(sample) == expected.lines
 }
 
 test "with a ledger too, the list and the running time match the plain model's" {
@@ -343,7 +338,7 @@ test "with a ledger too, the list and the running time match the plain model's" 
   for seed in 0..400 {
     (sample, past) = (samples.make(seed, grain: 1, has_wait), samples.make_past(seed))
     expected = model.predict(sample.scenario, sample.settings, past) else continue
-    listed = play_scenario(sample.scenario, sample.settings, samples.ledger_text(past))
+    listed = play_sample(sample, samples.ledger_text(past))
     expect (seed, listed) == (seed, expected.lines)
     lines += listed
   }
