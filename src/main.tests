@@ -67,6 +67,22 @@ test "a growing file is unsettled, and a removed one is withdrawn" with scenario
   })
 }
 
+test "a file that's removed and comes back the same is a new version" with scenarios {
+  lines: List<Str> = [
+    "scan e 0 ok r=5:1",
+    "scan e 0 ok r=5:1",
+    "scan e 0 ok",
+    "scan e 0 ok r=5:1",
+    "scan e 0 ok r=5:1",
+    "parse e r 5:1 3000 ok Kim 50",
+    "parse e r 5:1 0 ok Kim 65",
+  ]
+  with_scenario(lines, () => {
+    expect run_command("--deadline 5000 s.txt")
+      == complete(["e/r 1 5:1 withdrawn", "e/r 2 5:1 published Kim 65", "total 2 published 1"])
+  })
+}
+
 test "a parse may be retried, rejected or time out" with scenarios {
   lines: List<Str> = [
     "scan s 0 ok d=1:1 c=1:1 b=1:1 a=1:1",
@@ -92,6 +108,23 @@ test "three failed scans lose a folder" with scenarios {
   lines: List<Str> = ["scan west 0 ok", "scan east 0 fail", "scan east 0 fail", "scan east 0 fail"]
   with_scenario(lines, () => {
     expect run_command("s.txt") == incomplete(["east/ lost", "total 0 published 0"])
+  })
+}
+
+test "a good scan resets the count of failures, and sightings outlast them" with scenarios {
+  lines: List<Str> = [
+    "scan e 0 fail",
+    "scan e 0 silent",
+    "scan e 0 ok r=5:1",
+    "scan e 900 ok",
+    "scan e 0 fail",
+    "scan e 0 ok r=5:1",
+    "parse e r 5:1 0 ok Kim 50",
+    "stop 3600000",
+  ]
+  with_scenario(lines, () => {
+    expect run_command("--interval 50 --deadline 300 s.txt")
+      == complete(["e/r 1 5:1 published Kim 50", "total 1 published 1"])
   })
 }
 
@@ -149,10 +182,41 @@ test "options are checked first, then that the scenario is there, then its conte
   })
 }
 
+test "an option after the scenario is refused" with scenarios {
+  with_scenario([], () => {
+    expect run_command("s.txt --workers 2") == refused("bad option: --workers")
+  })
+}
+
 test "an argument can't add a line to a message" with scenarios {
   with_scenario([], () => {
     expect run_command("'-a\nb'") == refused(`bad option: -a\x0ab`)
     expect run_command("'a\nb'") == refused(`unreadable: a\x0ab`)
+  })
+}
+
+test "the list goes by folder and then by name, in byte order" with scenarios {
+  lines: List<Str> = [
+    "scan a-b 0 ok r=1:1",
+    "scan a 0 ok r.txt=2:1 r=1:1",
+    "scan a 0 ok r.txt=3:2 r=1:1",
+    "scan a 0 fail",
+    "scan a 0 fail",
+    "scan a 0 fail",
+    "scan a 0 ok",
+    "scan B 0 ok 9=1:1 10=1:1",
+    "parse a r 1:1 900 ok Ito 45",
+  ]
+  with_scenario(lines, () => {
+    expect run_command("--interval 100 --deadline 3000 s.txt") == incomplete([
+      "B/10 - 1:1 unsettled",
+      "B/9 - 1:1 unsettled",
+      "a/ lost",
+      "a/r 1 1:1 published Ito 45",
+      "a/r.txt - 3:2 unsettled",
+      "a-b/r - 1:1 unsettled",
+      "total 1 published 1",
+    ])
   })
 }
 

@@ -65,6 +65,26 @@ test "a run goes on from each file's highest line in the ledger" with scenarios 
   })
 }
 
+test "the last ledger named is the one used, and its numbers go past 64 bits" with scenarios {
+  lines: List<Str> = [
+    "scan e 0 ok r=5:1",
+    "scan e 0 ok r=5:1",
+    "parse e r 5:1 0 fail",
+    "parse e r 5:1 0 ok Sato 60",
+  ]
+  earlier = "e/r 18446744073709551615 5:1 unpublished"
+  added = "e/r 18446744073709551616 5:1 published Sato 60"
+  with_scenario([], () => {
+    write_file("-", as_text(lines))
+    write_file("notes.txt", "not a ledger\n")
+    write_file("ledger.txt", as_text([earlier]))
+    expect run_command("--ledger notes.txt --tries 1 --ledger ledger.txt --tries 2 -")
+      == complete([added, "total 1 published 1"])
+    expect read_file("ledger.txt") == as_text([earlier, added])
+    expect read_file("notes.txt") == "not a ledger\n"
+  })
+}
+
 test "three runs share a ledger" with scenarios {
   scans = List.filled(2, Text("scan east 0 ok a=7:1 b=8:1 c=9:1\n")).join("")
   with_scenario([], () => {
@@ -164,6 +184,22 @@ test "a mistake in the options or the scenario comes first, and creates no ledge
     expect run_command("--ledger {path} none.txt") == refused("unreadable: none.txt")
     expect run_command("--ledger {path} s.txt") == refused("malformed line 1")
     expect read_file("l") is none
+  })
+}
+
+test "an empty name for the ledger is refused, though a good one follows" with scenarios {
+  with_scenario([], () => {
+    expect run_command("--ledger '' --ledger ledger.txt --workers 0 s.txt")
+      == refused("bad option: --ledger")
+    expect read_file("ledger.txt") is none
+  })
+}
+
+test "a malformed scenario is reported before a malformed ledger" with scenarios {
+  with_scenario(["stop 500", "", "# again", "stop 500"], () => {
+    write_file("notes.txt", "not a ledger\n")
+    expect run_command("--ledger notes.txt s.txt") == refused("malformed line 4")
+    expect read_file("notes.txt") == "not a ledger\n"
   })
 }
 

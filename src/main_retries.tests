@@ -119,6 +119,23 @@ test "a version keeps its worker while it waits, and the other workers carry on"
   })
 }
 
+test "a canceled version's retry wait isn't passed on to the next" with scenarios {
+  lines: List<Str> = [
+    "scan e 0 ok r=5:1",
+    "scan e 0 ok r=5:1",
+    "scan e 0 ok r=6:2",
+    "scan e 0 ok r=5:1",
+    "scan e 0 ok r=5:1",
+    "parse e r 5:1 0 fail",
+    "parse e r 5:1 0 ok Lee 70",
+    "parse e r 5:1 0 bad",
+  ]
+  with_scenario(lines, () => {
+    expect run_command("--workers 1 --retry-wait 3600000 s.txt")
+      == complete(["e/r 1 5:1 replaced", "e/r 2 5:1 published Lee 70", "total 2 published 1"])
+  })
+}
+
 test "a retry wait of more than an hour is refused" with scenarios {
   lines: List<Str> = ["scan east 0 ok a=10:1"]
   with_scenario(lines, () => {
