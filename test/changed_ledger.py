@@ -1,13 +1,18 @@
 #!/usr/bin/env python3
 """Meddles with the built program's ledger between two outcomes, on a real disk."""
-import os
 import subprocess
 import tempfile
-import time
 from concurrent.futures import ThreadPoolExecutor
 from pathlib import Path
 
-SCENARIO = "scan e 0 ok a=1:1 b=1:1\n" * 2 + "parse e a 1:1 0 ok X 45\nparse e b 1:1 4000 ok X 50\n"
+from harness import finish, start, wait_for_a_line, write_scenario
+
+SCENARIO = [
+    "scan e 0 ok a=1:1 b=1:1",
+    "scan e 0 ok a=1:1 b=1:1",
+    "parse e a 1:1 0 ok X 45",
+    "parse e b 1:1 4000 ok X 50",
+]
 FIRST, SECOND = "e/a 1 1:1 published X 45\n", "e/b 1 1:1 published X 50\n"
 LIST = FIRST + SECOND + "total 2 published 2\n"
 
@@ -46,31 +51,21 @@ def contents(folder):
 
 def check(name, command):
     folder = Path(tempfile.mkdtemp(dir="."))
-    (folder / "s.txt").write_text(SCENARIO)
+    write_scenario(SCENARIO, cwd=folder)
     (folder / "d").mkdir()
     (folder / "link").symlink_to("d/l")
     ledger = folder / name
-    with subprocess.Popen(
-        [os.environ["PROGRAM"], "--interval", "0", "--deadline", "9000", "--ledger", name, "s.txt"],
-        cwd=folder,
-        stdout=subprocess.PIPE,
-        stderr=subprocess.PIPE,
-        text=True,
-    ) as process:
-        try:
-            while process.poll() is None and not (ledger.exists() and ledger.read_text()):
-                time.sleep(0.01)
-            subprocess.run(["sh", "-ec", command], cwd=folder, check=True, capture_output=True)
-            left = contents(folder)
-            result = (*process.communicate(timeout=30), process.returncode)
-        finally:
-            process.kill()
+    with start(f"--deadline 9000 --ledger {name}", cwd=folder) as process:
+        wait_for_a_line(ledger)
+        subprocess.run(["sh", "-ec", command], cwd=folder, check=True, capture_output=True)
+        left = contents(folder)
+        result = finish(process, timeout=30)
 
     if (name, command) in HARMLESS:
-        assert result == (LIST, "", 0), (command, result)
+        assert result == (0, LIST, ""), (command, result)
         assert ledger.read_text() == FIRST + SECOND, command
     else:
-        assert result == (LIST, "ledger lost: changed during the run\n", 3), (command, result)
+        assert result == (3, LIST, "ledger lost: changed during the run\n"), (command, result)
         assert contents(folder) == left, command
 
 
