@@ -42,6 +42,11 @@ const work_changed = tasks.Notify.new()
 // Woken when a running version may have been marked, or the Schedule stopped.
 const marks_changed = tasks.Notify.new()
 
+fn announce_changes() {
+  marks_changed.wake_all()
+  work_changed.wake_all()
+}
+
 // Returns once every watch has ended and every version has an outcome (R12), and any ledger has its
 // lines.
 pub fn run(
@@ -54,10 +59,12 @@ pub fn run(
 
   with Versions = Schedule(settings.workers, settings.tries, history),
       Writing = Progress { is_writing: ledger is not none } {
+    // The other tasks outlast the watches, and are canceled once nothing is left for them to do.
     watches = tasks.cancel_when(
-      () => watch_all(folders, settings, history),
+      () => watch_until_idle(folders, settings, history),
       () => {
         _ = tasks.all(
+          stop_when_asked,
           () => tasks.each_index(settings.workers, _ => work(settings)),
           () => if ledger is some(kept) { keep_ledger(kept) },
         )
@@ -68,31 +75,18 @@ pub fn run(
   }
 }
 
+// A stop cancels the watches, but not the wait for the versions that are still running.
+fn watch_until_idle(folders: [Text], settings: Settings, history: History) -> List<Watch> {
+  watches = tasks.cancel_when(
+    () => tasks.map(folders, folder => watch_folder(folder, history.remembered(folder), settings)),
+    wait_until_stopped,
+  )
+  _ = work_changed.wait_until(() => Versions.is_idle())
+  wait_for_ledger()
+  watches
+}
+
 fn earlier_entries(watch: Watch, history: History) -> List<Entry> {
   names = watch.found_unchanged else return []
   names.map(name => history.highest(watch.folder, name) else panic("a remembered file has a line"))
-}
-
-// A stop cancels the watches. It doesn't cancel the workers, so that a publish call can finish.
-fn watch_all(folders: [Text], settings: Settings, history: History) -> List<Watch> {
-  watches = tasks.cancel_when(() => watch_until_idle(folders, settings, history), wait_for_stop)
-  wait_until_idle()
-  watches
-}
-
-// A stop may still come after the last watch has ended, for as long as any version is running.
-fn watch_until_idle(folders: [Text], settings: Settings, history: History) -> List<Watch> {
-  watches = tasks.map(folders, folder => watch_folder(folder, history.remembered(folder), settings))
-  wait_until_idle()
-  watches
-}
-
-fn wait_until_idle() {
-  _ = work_changed.wait_until(() => Versions.is_idle())
-  wait_for_ledger()
-}
-
-fn announce_changes() {
-  marks_changed.wake_all()
-  work_changed.wake_all()
 }

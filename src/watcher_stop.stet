@@ -1,9 +1,6 @@
 // How a run stops (R11 and R19).
 part of watcher
 
-// A ledger that's lost stops the Schedule without being asked.
-fn wait_for_stop() { tasks.cancel_when(stop_when_asked, wait_until_stopped) }
-
 fn stop_when_asked() {
   // The Schedule is stopped exactly if the wait ends for any reason but the end of the run.
   claim Versions.stop called or Outside.wait_for_stop returned :canceled
