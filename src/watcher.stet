@@ -1,5 +1,6 @@
-// Runs a task for each folder and for each worker. They make the calls and do the waiting, and
-// leave each decision to the folder's Watch or to the Schedule that they share.
+// Starts a run's tasks, and waits for the run to end. Each kind of task has a part of its own, and
+// watcher_stop.stet says how a stop reaches them all. The tasks make the calls and do the waiting,
+// and leave each decision to the folder's Watch or to the Schedule that they share.
 part watcher_folders, watcher_workers, watcher_ledger, watcher_stop
 
 import tasks
@@ -64,7 +65,7 @@ pub fn run(
       () => watch_until_idle(folders, settings, history),
       () => {
         _ = tasks.all(
-          stop_when_asked,
+          relay_stop_request,
           () => tasks.each_index(settings.workers, _ => work(settings)),
           () => if ledger is some(kept) { keep_ledger(kept) },
         )

@@ -55,7 +55,7 @@ fn keep_ledger(ledger: Ledger) {
   while work_changed.wait_until(() => Versions.ended_count() > lines_added) {
     ended = Versions.ended_after(lines_added)
     lines = entries.lines(ended)
-    tasks.cancel_when(() => ledger.add(lines, bytes_added), wait_out_stop) catch e {
+    tasks.cancel_when(() => ledger.add(lines, bytes_added), time_out_write) catch e {
       Versions.stop()
       Writing.give_up("{e}")
       announce_changes()
@@ -70,9 +70,9 @@ fn keep_ledger(ledger: Ledger) {
   }
 }
 
-// Returns once a stop has waited two seconds for a write (P6). It takes many short sleeps, so that
-// time in which the program was busy or suspended isn't blamed on the disk.
-fn wait_out_stop() {
+// Returns once a write has had two seconds to answer after a stop (R19). It takes many short
+// sleeps, so that time in which the program was busy or suspended isn't blamed on the disk.
+fn time_out_write() {
   wait_until_stopped()
   for _ in 0..20 {
     if tasks.sleep(100ms) is not :woke { return }

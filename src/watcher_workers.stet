@@ -59,7 +59,7 @@ fn run_to_outcome(job: Job, settings: Settings) {
 
   // A stop that was requested by the end of the wait gets to the Schedule first (P12).
   claim before Versions.end_if_marked(_) {
-    after wait_to_retry(_, _) returned _ { yield_to_stop returned _ }
+    after wait_to_retry(_, _) returned _ { heed_pending_stop returned _ }
   }
 
   var cleared: Report? = none  // The report, once the Schedule has let its publishing begin.
@@ -74,7 +74,7 @@ fn run_to_outcome(job: Job, settings: Settings) {
     match Versions.record_call(job.file, answer) {
       :again => {
         wait_to_retry(job, settings.retry_wait)
-        _ = yield_to_stop()
+        _ = heed_pending_stop()
         if Versions.end_if_marked(job.file) { return }
       }
       :publish(report) => cleared = report
@@ -103,7 +103,7 @@ fn wait_to_retry(job: Job, wait: Duration) {
 // Gives up the call as soon as the version is marked (R10). The mark then decides the outcome.
 fn parse(job: Job, deadline: Duration) -> CallResult {
   claim Outside.parse.calls.size <= 1
-  claim Outside.parse called or yield_to_stop returned true
+  claim Outside.parse called or heed_pending_stop returned true
   claim every report: Report {
     (result == :ok(report)) == (Outside.parse returned :parsed(report))
   }
@@ -111,14 +111,14 @@ fn parse(job: Job, deadline: Duration) -> CallResult {
   claim (result is :bad) == (Outside.parse returned :bad)
 
   // It asks about a stop before the call, and again before it returns a report to publish (P12).
-  claim before Outside.parse(_) { last yield_to_stop returned false }
+  claim before Outside.parse(_) { last heed_pending_stop returned false }
   claim after Outside.parse(_) returned :parsed(report) {
-    not steps.is_valid_grade(report.grade) or yield_to_stop returned _
+    not steps.is_valid_grade(report.grade) or heed_pending_stop returned _
   }
 
   answer: Outside.parse = tasks.cancel_when(
     () => {
-      if yield_to_stop() { return :stopped }
+      if heed_pending_stop() { return :stopped }
       tasks.limit_waits(deadline, () => Outside.parse(job.version))
     },
     () => {
@@ -128,7 +128,7 @@ fn parse(job: Job, deadline: Duration) -> CallResult {
 
   // An answer that came before a stop stands, unless it would begin a publish call.
   if answer is :stopped or (answer is :parsed(report) and steps.is_on_scale(report.grade)) {
-    _ = yield_to_stop()
+    _ = heed_pending_stop()
   }
 
   match answer {
