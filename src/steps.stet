@@ -19,6 +19,9 @@ pub spec fn is_valid_grade(grade: Int) -> Bool { 20 <= grade <= 80 and grade % 5
 
 pub fn is_on_scale(grade: Int) -> Bool { scouting_scale.has(grade) }
 
+// True if a parse that gives this answer goes on to be published, unless its version is marked.
+pub fn CallResult.is_publishable(self) -> Bool { self is :ok(report) and is_on_scale(report.grade) }
+
 // `calls` counts this phase's calls, including the one that gave `answer`.
 pub fn next_step(phase: Phase, answer: CallResult, calls: Int, tries: Tries, mark: Mark) -> Step {
   claim (result is :publish(_))
@@ -69,7 +72,7 @@ pub proof fn publishing_ignores_scans(answer: CallResult, calls: Int, tries: Tri
 fn after_parse(answer: CallResult, can_retry: Bool, mark: Mark) -> Step {
   if mark.outcome() is some(outcome) { return :end(outcome) }
   match answer {
-    :ok(report) if is_on_scale(report.grade) => :publish(report)
+    :ok(report) if answer.is_publishable() => :publish(report)
     :ok(_) | :bad => :end(:rejected)
     :failure => if can_retry { :again } else { :end(:failed) }
   }

@@ -126,16 +126,20 @@ fn parse(job: Job, deadline: Duration) -> CallResult {
     },
   )
 
-  // An answer that came before a stop stands, unless it would begin a publish call.
-  if answer is :stopped or (answer is :parsed(report) and steps.is_on_scale(report.grade)) {
-    _ = heed_pending_stop()
-  }
-
-  match answer {
+  parsed: CallResult = match answer {
     :parsed(report) => :ok(report)
     :bad => :bad
-    :failed | :stopped | :timed_out | :canceled | :malformed => :failure
+    :failed | :timed_out | :canceled | :malformed => :failure
+    :stopped => {
+      // The version has to get its mark first, or this would count as a failed try.
+      _ = heed_pending_stop()
+      :failure
+    }
   }
+
+  // An answer that came before a stop stands, unless it would begin a publish call.
+  if parsed.is_publishable() { _ = heed_pending_stop() }
+  parsed
 }
 
 fn publish(job: Job, report: Report, deadline: Duration) -> CallResult {
