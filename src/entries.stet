@@ -8,19 +8,17 @@ import ./steps
 pub data Entry { version: Version, outcome: Outcome }
 
 // The line ends with its LF.
-pub fn line(version: Version, outcome: Outcome) -> Text {
-  line_ending_with(describe(outcome), version)
-}
+pub fn line(entry: Entry) -> Text { line_ending_with(describe(entry.outcome), entry.version) }
 
 pub fn lines(ended: [Entry]) -> Text {
   var text = ""
-  for entry in ended { text.add(line(entry.version, entry.outcome)) }
+  for entry in ended { text.add(line(entry)) }
   text
 }
 
 // The list's line for a remembered file (R18).
-pub fn earlier_line(version: Version, outcome: Outcome) -> Text {
-  line_ending_with("earlier {describe(outcome)}", version)
+pub fn earlier_line(entry: Entry) -> Text {
+  line_ending_with("earlier {describe(entry.outcome)}", entry.version)
 }
 
 fn line_ending_with(ending: Str, version: Version) -> Text {

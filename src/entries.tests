@@ -1,6 +1,6 @@
 import ./reports { Report, Sighting }
 
-fn rewritten(text: Str) -> Text? { parse(text).map(entry => line(entry.version, entry.outcome)) }
+fn rewritten(text: Str) -> Text? { parse(text).map(entry => line(entry)) }
 
 test "a line gives its version and its outcome" {
   sighting = Sighting { size: 100, stamp: 0 }
@@ -82,7 +82,5 @@ test "a line that no accepted version could have is refused" {
 test "a damaged line is refused, or is just what its version would write" (at: u8, byte: u8) {
   var bytes = copy "east/r 12 100:1 published Ruiz 55".bytes
   bytes[Int(at) % bytes.size] = byte
-  if parse(bytes) is some(entry) {
-    expect line(entry.version, entry.outcome).bytes == bytes + ['\n']
-  }
+  if parse(bytes) is some(entry) { expect line(entry).bytes == bytes + ['\n'] }
 }

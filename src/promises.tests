@@ -8,6 +8,7 @@ import sim
 import sockets { FakeSignals }
 import system { FakeDisk }
 import tasks
+import ./entries { Entry }
 import ./ledger { Ledger }
 import ./playback { Event, record }
 import ./reports { Listing, Version }
@@ -83,7 +84,7 @@ fn expect_one_line_each(events: [Event], list: Str) {
 
 // The list tells analysts the truth about what was published, and what may have been.
 fn expect_list_matches_calls(events: [Event], summary: Summary) {
-  for (version, outcome) in summary.outcomes {
+  for Entry { version, outcome } in summary.outcomes {
     reports = events.filter_map(event => {
       if event is :published(sent, report) and sent == version { some(report) } else { none }
     })

@@ -404,6 +404,10 @@ pub fn Schedule.is_idle(self) -> Bool {
 
 pub fn Schedule.ended_count(self) -> Int { @ended.size }
 
+fn Record.entry(self) -> Entry {
+  Entry { version: @version, outcome: @outcome else panic("only an ended version is handed over") }
+}
+
 // The versions that got their outcomes after the first `count` did, in that order.
 pub fn Schedule.ended_after(self, count: Int) -> List<Entry> {
   claim result.size == @ended.size - count
@@ -413,18 +417,15 @@ pub fn Schedule.ended_after(self, count: Int) -> List<Entry> {
       and record.outcome == entry.outcome
   }
 
-  @ended[count..].map(id => {
-    record = @records[Int(id)]
-    Entry { version: record.version, outcome: record.outcome else panic("it has ended") }
-  })
+  @ended[count..].map(id => @records[Int(id)].entry())
 }
 
 // Every version with its outcome, in the order that they were accepted.
-pub fn Schedule.outcomes(self) -> List<(Version, Outcome)> {
+pub fn Schedule.outcomes(self) -> List<Entry> {
   claim result.size == @records.size
   claim every at, record in @records {
-    result[at].0 == record.version and record.outcome == result[at].1
+    result[at].version == record.version and record.outcome == result[at].outcome
   }
 
-  @records.map(record => (record.version, record.outcome else panic("the schedule is idle")))
+  @records.map(record => record.entry())
 }

@@ -21,7 +21,7 @@ test "a version that's canceled in the queue never starts" {
   b = schedule.start("b")
   expect schedule.record_call(b, :bad) == :end(:rejected)
   expect schedule.is_idle()
-  expect schedule.outcomes().map(pair => pair.1) == [:replaced, :rejected, :withdrawn]
+  expect schedule.outcomes().map(entry => entry.outcome) == [:replaced, :rejected, :withdrawn]
 }
 
 test "a parse's late answer is ignored, and its first reason is kept" {
@@ -69,7 +69,7 @@ test "a stop ends what's queued or parsing, and a publish gets no further try" {
   schedule.apply("east", [:cancel("a", :replaced)])
   schedule.stop()
   for file in [a, b] { _ = schedule.record_call(file, :failure) }
-  expect schedule.outcomes().map(pair => pair.1) == [:unpublished, :stopped, :stopped]
+  expect schedule.outcomes().map(entry => entry.outcome) == [:unpublished, :stopped, :stopped]
 }
 
 test "a version that's canceled between two parse calls ends, and frees its place" {
@@ -97,7 +97,7 @@ test "between two publish calls, only a stop ends a version" {
     expect schedule.is_marked(file) and schedule.end_if_marked(file)
   }
 
-  expect schedule.outcomes().map(pair => pair.1) == [:unpublished, :stopped]
+  expect schedule.outcomes().map(entry => entry.outcome) == [:unpublished, :stopped]
 }
 
 test "a cancel reaches neither a namesake in another folder nor the file's publishing version" {
@@ -112,7 +112,8 @@ test "a cancel reaches neither a namesake in another folder nor the file's publi
   expect schedule.record_call(east, :failure) == :again
   expect schedule.record_call(east, :ok(ruiz)) == :end(:published(ruiz))
   expect schedule.record_call(west, :bad) == :end(:rejected)
-  expect schedule.outcomes().map(pair => pair.1) == [:published(ruiz), :rejected, :withdrawn]
+  expect schedule.outcomes().map(entry => entry.outcome)
+    == [:published(ruiz), :rejected, :withdrawn]
 }
 
 test "a file's numbers go on from the ledger's, and its remembered run has nothing to cancel" {
@@ -125,6 +126,6 @@ test "a file's numbers go on from the ledger's, and its remembered run has nothi
 
   schedule.apply("east", [:accept("b", seen)])
   schedule.stop()
-  expect schedule.outcomes().map(pair => "{pair.0.number}")
+  expect schedule.outcomes().map(entry => "{entry.version.number}")
     == ["9223372036854775808", "9223372036854775809", "1"]
 }

@@ -6,7 +6,7 @@ import ./watches { Watch }
 // The outcomes are in the order that their versions were accepted.
 pub data Summary {
   watches: List<Watch>,
-  outcomes: List<(Version, Outcome)>,
+  outcomes: List<Entry>,
   earlier: List<Entry> = [],  // the ledger's lines for the files that were found unchanged
   ledger_loss: Text? = none,  // why a line couldn't be written
 }
@@ -14,19 +14,14 @@ pub data Summary {
 // A folder's own line has an empty name, which sorts before its files.
 type Line { folder: Str, name: Str, text: Text }
 
+fn line_for(version: Version, take text: Text) -> Line {
+  Line { folder: version.folder, name: version.name, text }
+}
+
 pub fn Summary.text(self) -> Text {
   unsettled = @watches.map(watch => watch.unsettled())
-  var lines = @earlier.map(entry => Line {
-    folder: entry.version.folder,
-    name: entry.version.name,
-    text: entries.earlier_line(entry.version, entry.outcome),
-  })
-
-  lines += @outcomes.map(((version, outcome)) => Line {
-    folder: version.folder,
-    name: version.name,
-    text: entries.line(version, outcome),
-  })
+  var lines = @earlier.map(entry => line_for(entry.version, entries.earlier_line(entry)))
+  lines += @outcomes.map(entry => line_for(entry.version, entries.line(entry)))
 
   for at, watch in @watches {
     folder = watch.folder
@@ -44,14 +39,13 @@ pub fn Summary.text(self) -> Text {
 
   var text = ""
   for line in lines { text.add(line.text) }
-  published = @outcomes.count(((_, outcome)) => outcome is :published(_))
+  published = @outcomes.count(entry => entry.outcome is :published(_))
   text.add("total {@outcomes.size} published {published}\n")
   text
 }
 
 pub fn Summary.is_incomplete(self) -> Bool {
-  @watches.any(watch => watch.is_lost())
-    or @outcomes.any(((_, outcome)) => needs_attention(outcome))
+  @watches.any(watch => watch.is_lost()) or @outcomes.any(entry => needs_attention(entry.outcome))
 }
 
 table needs_attention(outcome: Outcome) -> Bool {

@@ -4,8 +4,9 @@ import ./reports { Report, Sighting }
 const seen = Sighting { size: 10, stamp: 1 }
 const published = Outcome.published(Report { player: "Ruiz", grade: 55 })
 
-fn version(folder: Str, name: Str, number: Int) -> Version {
-  Version { folder, name, number: Nat.from_u64(u64(number)), sighting: seen }
+fn entry(folder: Str, name: Str, number: Int, outcome: Outcome) -> Entry {
+  version = Version { folder, name, number: Nat.from_u64(u64(number)), sighting: seen }
+  Entry { version, outcome }
 }
 
 fn lost_watch(folder: Str, unsettled_name: Str) -> Watch {
@@ -19,11 +20,11 @@ test "lines go by folder and then by name, with a prefix first" {
   summary = Summary {
     watches: [Watch("a-b"), lost_watch("a", "r"), Watch("B")],
     outcomes: [
-      (version("a-b", "r", 1), :withdrawn),
-      (version("a", "r.txt", 1), :failed),
-      (version("a", "r", 1), :replaced),
-      (version("B", "r", 1), :stopped),
-      (version("a", "r", 2), published),
+      entry("a-b", "r", 1, :withdrawn),
+      entry("a", "r.txt", 1, :failed),
+      entry("a", "r", 1, :replaced),
+      entry("B", "r", 1, :stopped),
+      entry("a", "r", 2, published),
     ],
   }
 
@@ -44,7 +45,7 @@ test "folders and names go by their bytes, and not by letter or number" {
   var summary = Summary { watches: [], outcomes: [] }, expected = List<Text>()
   for folder in ascending {
     for name in ascending {
-      summary.outcomes.insert(0, (version(folder, name, 1), :replaced))
+      summary.outcomes.insert(0, entry(folder, name, 1, :replaced))
       expected.push("{folder}/{name} 1 10:1 replaced")
     }
   }
@@ -54,16 +55,14 @@ test "folders and names go by their bytes, and not by letter or number" {
 
 test "a file's tenth version comes after its ninth" {
   var summary = Summary { watches: [], outcomes: [] }
-  for number in 1..=100 {
-    summary.outcomes.push((version("a", "r", number), :replaced))
-  }
+  for number in 1..=100 { summary.outcomes.push(entry("a", "r", number, :replaced)) }
 
   lines = summary.text().lines().map(line => copy line)
   for number in 1..=100 { expect lines[number - 1] == "a/r {number} 10:1 replaced" }
 }
 
 fn is_incomplete_with(outcome: Outcome) -> Bool {
-  Summary { watches: [Watch("a")], outcomes: [(version("a", "r", 1), outcome)] }.is_incomplete()
+  Summary { watches: [Watch("a")], outcomes: [entry("a", "r", 1, outcome)] }.is_incomplete()
 }
 
 test "a run is incomplete if a folder was lost or a version went wrong" {
