@@ -3,20 +3,30 @@
 part of watcher
 
 // How far the ledger has got through the outcomes, in the order that they were given.
-type Progress { is_writing: Bool, lines_added: Int = 0, loss: Text? = none }
+type Progress { is_writing: Bool, line_count: Int = 0, loss: Text? = none }
 
-shared port Writing = Progress { advance, give_up, owes_none_of, lost_because }
+shared port Writing = Progress { lines_added, advance, give_up, owes_none_of, lost_because }
 
 // Woken when lines have been added, or the ledger has been lost.
 const ledger_changed = tasks.Notify.new()
 
-fn Progress.advance(edit self, lines_added: Int) { @lines_added = lines_added }
+fn Progress.new(is_writing: Bool) -> Progress {
+  claim result.lines_added() == 0
+
+  Progress { is_writing }
+}
+
+fn Progress.lines_added(self) -> Int { @line_count }
+
+fn Progress.advance(edit self, lines: Int) {
+  claim @lines_added() == (old self).lines_added() + lines
+
+  @line_count += lines
+}
 
 fn Progress.give_up(edit self, take reason: Text) { (@is_writing, @loss) = (false, reason) }
 
-fn Progress.owes_none_of(self, outcomes: Int) -> Bool {
-  not @is_writing or @lines_added >= outcomes
-}
+fn Progress.owes_none_of(self, outcomes: Int) -> Bool { not @is_writing or @line_count >= outcomes }
 
 fn Progress.lost_because(self) -> Text? { @loss }
 
@@ -25,11 +35,16 @@ fn keep_ledger(ledger: Ledger) {
   // It asks for the outcomes from just where it left off, and writes each batch once (P8).
   claim before Versions.ended_after(count) {
     Ledger.add.calls.size == Versions.ended_after.calls.size
-      and if last Versions.ended_after(previous) returned ended {
-        count == previous + ended.size
-      } else {
-        count == 0
-      }
+      and last Writing.lines_added returned count
+      and after Writing.advance(_) returned _ { Writing.lines_added returned _ }
+      and Writing.advance.calls.size == Ledger.add.calls.size
+  }
+
+  // The count goes up by just the lines of each write, and `run` lets no other task advance it.
+  claim before Writing.advance(count) {
+    Writing.advance.calls.size + 1 == Ledger.add.calls.size
+      and last Versions.ended_after returned ended
+      and count == ended.size
   }
 
   claim before Ledger.add(_, lines, _) {
@@ -51,9 +66,9 @@ fn keep_ledger(ledger: Ledger) {
   claim before Ledger.add(_, _, _) { not Ledger.add failed _ }
   claim after Ledger.add(_, _, _) failed _ { Versions.stop called and Writing.give_up called }
 
-  var lines_added = 0, bytes_added = 0
-  while work_changed.wait_until(() => Versions.ended_count() > lines_added) {
-    ended = Versions.ended_after(lines_added)
+  var bytes_added = 0
+  while work_changed.wait_until(() => Versions.ended_count() > Writing.lines_added()) {
+    ended = Versions.ended_after(Writing.lines_added())
     lines = entries.lines(ended)
     tasks.cancel_when(() => ledger.add(lines, bytes_added), time_out_write) catch e {
       Versions.stop()
@@ -63,9 +78,8 @@ fn keep_ledger(ledger: Ledger) {
       return
     }
 
-    lines_added += ended.size
     bytes_added += lines.size
-    Writing.advance(lines_added)
+    Writing.advance(ended.size)
     ledger_changed.wake_all()
   }
 }
