@@ -10,6 +10,9 @@ pub data Options { settings: Settings, ledger: Setting?, scenario: Setting }
 
 pub type UsageError = bad_option(Text) | missing_value(Text) | missing_scenario
 
+// What the options so far have set.
+type Choices { settings: Settings = Settings {}, ledger: Setting? = none }
+
 type Deadline = Int where 1 <= it <= 3_600_000
 
 table Option | flag: Str {
@@ -22,18 +25,17 @@ table Option | flag: Str {
 }
 
 pub fn read(arguments: [Setting]) -> Options {
-  var settings = Settings {}, ledger: Setting? = none, at = 0
+  var choices = Choices {}, at = 0
   while arguments.get(at) is some(argument) and is_option(argument) {
     option = find_option(argument) else fail UsageError.bad_option("{argument}")
     value = arguments.get(at + 1) else fail UsageError.missing_value("{argument}")
-    settings = with_option(settings, option, value) else fail UsageError.bad_option("{argument}")
-    if option is :ledger { ledger = value }
+    choices = with_option(choices, option, value) else fail UsageError.bad_option("{argument}")
     at += 2
   }
 
   match arguments[at..] {
     [] => fail UsageError.missing_scenario
-    [scenario] => Options { settings, ledger, scenario }
+    [scenario] => Options { settings: choices.settings, ledger: choices.ledger, scenario }
     [_, extra, ..] => fail UsageError.bad_option("{extra}")
   }
 }
@@ -45,16 +47,20 @@ fn find_option(argument: Str) -> Option? {
 }
 
 // Returns none if the value isn't one that the option allows.
-fn with_option(settings: Settings, option: Option, value: Str) -> Settings? {
+fn with_option(take choices: Choices, option: Option, value: Setting) -> Choices? {
   number = numbers.parse(value)
+  edit settings = choices.settings
   match option {
-    :interval => Settings { ..settings, interval: Duration.from_ms(try Millis.of(try number)) }
-    :workers => Settings { ..settings, workers: try Workers.of(try number) }
-    :tries => Settings { ..settings, tries: try Tries.of(try number) }
-    :deadline => Settings { ..settings, deadline: Duration.from_ms(try Deadline.of(try number)) }
-    :retry_wait => Settings { ..settings, retry_wait: Duration.from_ms(try Millis.of(try number)) }
-    :ledger => if value.is_empty() { none } else { settings }
+    :interval => settings.interval = Duration.from_ms(try Millis.of(try number))
+    :workers => settings.workers = try Workers.of(try number)
+    :tries => settings.tries = try Tries.of(try number)
+    :deadline => settings.deadline = Duration.from_ms(try Deadline.of(try number))
+    :retry_wait => settings.retry_wait = Duration.from_ms(try Millis.of(try number))
+    :ledger if value.is_empty() => return none
+    :ledger => choices.ledger = value
   }
+
+  choices
 }
 
 pub fn UsageError.message(self) -> Text {
