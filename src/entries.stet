@@ -49,7 +49,7 @@ pub fn parse(bytes: [u8]) -> Entry? {
   version = Version {
     folder: try grammar.parse_name(folder),
     name: try grammar.parse_name(try name),
-    number: try parse_number(number),
+    number: try parse_version_number(number),
     sighting: try grammar.parse_sighting(sighting),
   }
 
@@ -57,7 +57,8 @@ pub fn parse(bytes: [u8]) -> Entry? {
   Entry { version, outcome: try parse_outcome(fields[3..]) }
 }
 
-fn parse_number(digits: Str) -> Nat? {
+// Unlike `numbers.parse`, this takes any number of digits, and refuses 0.
+fn parse_version_number(digits: Str) -> Nat? {
   if digits.starts_with("0") { none } else { Nat.parse_decimal(digits, system.no_limit) }
 }
 

@@ -7,8 +7,8 @@ import ./history { History }
 
 pub type Ledger {
   path: Path,
-  file: io.File,  // holds the lock
-  end: io.File,   // the same file, opened to append
+  file: io.File,      // holds the lock
+  appender: io.File,  // the same file, opened to append
   identity: io.Stat,
   first_size: Int,  // before any line is added
 }
@@ -35,7 +35,7 @@ pub fn open(path: Path) -> Opening {
   }
 
   {
-    (file, end) = cores.without_blocking(() => open_locked(path))
+    (file, appender) = cores.without_blocking(() => open_locked(path))
     (identity, contents) = cores.without_blocking(() => (file.stat(), file.read_all()))
     past = cores.compute(() => Frozen.of(history.read(contents))) else return :canceled
     whole_size = history.complete_lines(contents).size
@@ -46,7 +46,7 @@ pub fn open(path: Path) -> Opening {
       })
     }
 
-    :opened(Ledger { path, file, end, identity, first_size: whole_size }, past)
+    :opened(Ledger { path, file, appender, identity, first_size: whole_size }, past)
   } catch e {
     match e {
       cores.Interrupted(_) => :canceled
@@ -69,7 +69,7 @@ fn open_locked(path: Path) -> (io.File, io.File) {
     io.open_to_write(path, durable: false)
   }
 
-  end = {
+  appender = {
     file.lock(wait: 0s)
     reopen_to_append(file, path)
   } catch e {
@@ -79,19 +79,19 @@ fn open_locked(path: Path) -> (io.File, io.File) {
     fail e
   }
 
-  (file, end)
+  (file, appender)
 }
 
 // `io.File.add` finds the end and then writes there. If the file changed in between, that would put
 // its length right again, and hide the change for good.
 fn reopen_to_append(file: io.File, path: Path) -> io.File {
-  end = match FileControl.open_append(:path(path), 0o666) {
+  appender = match FileControl.open_append(:path(path), 0o666) {
     :ok(handle) => io.File.of(handle, file.name)
     :failed(reason) => fail file.error(reason)
   }
 
-  if not end.stat().is_same_file(file.stat()) { fail file.error(:busy) }
-  end
+  if not appender.stat().is_same_file(file.stat()) { fail file.error(:busy) }
+  appender
 }
 
 // True if the path still leads to that file, and it has that size.
@@ -120,7 +120,7 @@ pub fn Ledger.add(self, lines: Str, bytes_added: Int) {
 
   cores.without_blocking(() => {
     if not leads_to(@path, @identity, @first_size + bytes_added) { fail Changed {} }
-    if FileControl.append(@end.handle, lines) is :failed(reason) { fail @file.error(reason) }
+    if FileControl.append(@appender.handle, lines) is :failed(reason) { fail @file.error(reason) }
   }) catch cores.Interrupted(_) {
     fail @file.error(:busy)
   }

@@ -20,9 +20,9 @@ fn main() -> u8 {
   // The limits allow an edit to any file that's named, so this keeps edits to the ledger's code.
   claim never uses files except [files.read, ledger.open, Ledger.add]
 
-  chosen = options.read(Env.args()) catch e { return report(2, e.message()) }
+  chosen = options.read(Env.args()) catch e { return complain(2, e.message()) }
   contents = io.read("{chosen.scenario}") catch _ {
-    return report(2, "unreadable: {chosen.scenario}")
+    return complain(2, "unreadable: {chosen.scenario}")
   }
 
   // Signals are caught only from here, so that they can still end a read from a stalled pipe.
@@ -30,13 +30,13 @@ fn main() -> u8 {
 }
 
 fn play(contents: [u8], chosen: Options, received: SignalQueue) -> u8 {
-  played = scenario.read(contents) catch e { return report(2, "malformed line {e.line_number}") }
+  played = scenario.read(contents) catch e { return complain(2, "malformed line {e.line_number}") }
   path = chosen.ledger
     else return finish(watch(played, chosen.settings, Frozen.of(History()), none, received))
 
   (opening, is_signaled) = tasks.race(() => ledger.open("{path}"), () => wait_out_signal(received))
   match take opening {
-    :refused(refusal) => report(2, refusal.message(path))
+    :refused(refusal) => complain(2, refusal.message(path))
     :opened(kept, past) if not is_signaled =>
       finish(watch(played, chosen.settings, past, take kept, received))
     // A signal came before any watch began, so there's nothing to list.
@@ -68,10 +68,12 @@ fn watch(
 // Prints the list, and returns the exit code.
 fn finish(summary: Summary) -> u8 {
   var exit_code: u8 = 0
-  io.write_stdout(summary.text()) catch e { exit_code = report(3, "output lost: {e}") }
-  if summary.ledger_loss is some(reason) { exit_code = report(3, "ledger lost: {reason}") }
-  if exit_code == 0 and summary.is_incomplete() { report(1, "incomplete") } else { exit_code }
+  io.write_stdout(summary.text()) catch e { exit_code = complain(3, "output lost: {e}") }
+  if summary.ledger_loss is some(reason) { exit_code = complain(3, "ledger lost: {reason}") }
+  if exit_code == 0 and summary.is_incomplete() { complain(1, "incomplete") } else { exit_code }
 }
 
 // Prints one line on standard error, with any control characters escaped, and returns the code.
-fn report(exit_code: u8, message: Str) -> u8 { io.report(exit_code, system.unquoted_line(message)) }
+fn complain(exit_code: u8, message: Str) -> u8 {
+  io.report(exit_code, system.unquoted_line(message))
+}

@@ -1,4 +1,5 @@
-// The one way that numbers are written, in options and in scenarios.
+// Reads the numbers that have a limit, in options, scenarios and ledgers. A version's number has
+// none, so `entries.parse_version_number` reads that.
 
 pub type Millis = Int where 0 <= it <= 3_600_000
 

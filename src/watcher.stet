@@ -60,7 +60,7 @@ pub fn run(
   claim never uses Writing.advance except [keep_ledger]
 
   with Versions = Schedule(settings.workers, settings.tries, history),
-      Writing = Progress(is_writing: ledger is not none) {
+      Writing = LedgerStatus(is_writing: ledger is not none) {
     // The other tasks outlast the watches, and are canceled once nothing is left for them to do.
     watches = tasks.cancel_when(
       () => watch_until_idle(folders, settings, history),

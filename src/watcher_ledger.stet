@@ -3,32 +3,34 @@
 part of watcher
 
 // How far the ledger has got through the outcomes, in the order that they were given.
-type Progress { is_writing: Bool, line_count: Int = 0, loss: Text? = none }
+type LedgerStatus { is_writing: Bool, line_count: Int = 0, loss: Text? = none }
 
-shared port Writing = Progress { lines_added, advance, give_up, owes_none_of, lost_because }
+shared port Writing = LedgerStatus { lines_added, advance, give_up, owes_none_of, lost_because }
 
 // Woken when lines have been added, or the ledger has been lost.
 const ledger_changed = tasks.Notify.new()
 
-fn Progress.new(is_writing: Bool) -> Progress {
+fn LedgerStatus.new(is_writing: Bool) -> LedgerStatus {
   claim result.lines_added() == 0
 
-  Progress { is_writing }
+  LedgerStatus { is_writing }
 }
 
-fn Progress.lines_added(self) -> Int { @line_count }
+fn LedgerStatus.lines_added(self) -> Int { @line_count }
 
-fn Progress.advance(edit self, lines: Int) {
+fn LedgerStatus.advance(edit self, lines: Int) {
   claim @lines_added() == (old self).lines_added() + lines
 
   @line_count += lines
 }
 
-fn Progress.give_up(edit self, take reason: Text) { (@is_writing, @loss) = (false, reason) }
+fn LedgerStatus.give_up(edit self, take reason: Text) { (@is_writing, @loss) = (false, reason) }
 
-fn Progress.owes_none_of(self, outcomes: Int) -> Bool { not @is_writing or @line_count >= outcomes }
+fn LedgerStatus.owes_none_of(self, outcomes: Int) -> Bool {
+  not @is_writing or @line_count >= outcomes
+}
 
-fn Progress.lost_because(self) -> Text? { @loss }
+fn LedgerStatus.lost_because(self) -> Text? { @loss }
 
 // Runs until it's canceled or a write fails. A line after that could join one that was cut short.
 fn keep_ledger(ledger: Ledger) {
