@@ -3,13 +3,14 @@
 // The program calls nothing here.
 part of schedule
 
-// Anything that the tasks can do to the schedule or to one folder's watch.
+// Anything that the tasks can do to change the schedule or one folder's watch.
 pub type Event =
   | scan(Listing)
   | failed_scan
   | other_scan(folder: Text, changes: List<Change>)
   | start
   | call(FileId, CallResult)
+  | end_if_marked(FileId)
   | stop
 
 // True of a version in this folder that's queued or parsing. No other can be cleared to publish.
@@ -56,6 +57,7 @@ pub fn events_keep_agreement(edit schedule: Schedule, edit watch: Watch, event: 
     :other_scan(folder, changes) => schedule.apply(folder, changes)
     :start => _ = schedule.start_next()
     :call(file, answer) => _ = schedule.record_call(file, answer)
+    :end_if_marked(file) => _ = schedule.end_if_marked(file)
     :stop => schedule.stop()
   }
 }
