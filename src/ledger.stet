@@ -72,8 +72,8 @@ fn open_locked(path: Path) -> (io.File, io.File) {
   appender = {
     file.lock(wait: 0s)
     reopen_to_append(file, path)
-  } catch e {
-    // Even a file that this run has just created may be another's by now.
+  } catch io.Error(e) {
+    // Another run holds the lock. Even a file that this run has just created is then that one's.
     if e.reason is :busy { fail Refusal.busy }
     if is_new { io.remove(path, durable: false) }
     fail e
@@ -90,7 +90,9 @@ fn reopen_to_append(file: io.File, path: Path) -> io.File {
     :failed(reason) => fail file.error(reason)
   }
 
-  if not appender.stat().is_same_file(file.stat()) { fail file.error(:busy) }
+  // Another program has put a file of its own at the path, which the lock doesn't cover. So the
+  // ledger is in use, and what's there now isn't this run's to remove.
+  if not appender.stat().is_same_file(file.stat()) { fail Refusal.busy }
   appender
 }
 
@@ -122,6 +124,8 @@ pub fn Ledger.add(self, lines: Str, bytes_added: Int) {
     if not leads_to(@path, @identity, @first_size + bytes_added) { fail Changed {} }
     if FileControl.append(@appender.handle, lines) is :failed(reason) { fail @file.error(reason) }
   }) catch cores.Interrupted(_) {
+    // The caller gave up waiting. This has nothing to do with the lock: `:busy` is also std's
+    // reason for a call that timed out, and it supplies the words after `ledger lost:`.
     fail @file.error(:busy)
   }
 }

@@ -62,6 +62,12 @@ test "a file that's refused is left as it was" (seed: Int, damage: List<u8>) {
   expect refusal is some(:malformed(_)) and after == contents
 }
 
+test "a ledger that's swapped between its two opens is busy, and isn't removed" {
+  :ok(other) = FileControl.open_append(:path("other"), 0o666) else panic("the disk is sound")
+  FileControl.open_append.answer_next(:ok(other))
+  expect open("l") is :refused(:busy) and io.exists("l")
+}
+
 test "a ledger that's moved while it's read is neither cut nor added to" {
   Fs.write_file("l", "a/r 1 1:1 failed\na/r 2")
   for _ in 0..2 { FileInfo.stat.answer_next(:failed(:missing)) }

@@ -181,7 +181,8 @@ test "a ledger whose disk hangs is waited for, but not long after a stop" with s
     set_disk_fault(:stalled("l"))
     expect process.wait_for_exit(1m) is none
     process.signal(:term)
-    expect process.wait_for_exit(3s) == 3 and process.stderr().starts_with("ledger lost: ")
+    expect process.wait_for_exit(3s) == 3
+    expect process.stderr() == "ledger lost: \"l\": it's busy\n"
     expect process.stdout()
       == as_text(["w/p 1 5:1 published Lee 70", "w/q 1 6:1 stopped", "total 2 published 1"])
   })
