@@ -51,7 +51,7 @@ pub Player is Outside {
   }
 
   fn wait_for_stop(self) -> Outside.wait_for_stop {
-    wait_for(@unless_stopped<Outside.wait_for_stop>(:silent, :requested)) else :canceled
+    if sleep_in_full(@time_until_stop() else forever) { :requested } else { :canceled }
   }
 
   fn check_for_stop(self) -> Outside.check_for_stop {
@@ -77,11 +77,16 @@ fn subject_of(version: Version) -> Subject {
 // Returns none if a cancel or the caller's deadline comes first, or at the same time.
 fn wait_for<T>(take reply: Reply<T>) -> T? {
   match take reply {
-    // Even a sleep of no time lets other tasks run, which could use up a short deadline.
-    :after(delay, answer) => if delay == 0ms or tasks.sleep(delay) is :woke { answer } else { none }
+    :after(delay, answer) => if sleep_in_full(delay) { answer } else { none }
     :silent => {
       _ = tasks.sleep(forever)
       none
     }
   }
+}
+
+// Returns false if the sleep was cut short.
+fn sleep_in_full(delay: Duration) -> Bool {
+  // Even a sleep of no time lets other tasks run, which could use up a short deadline.
+  delay == 0ms or tasks.sleep(delay) is :woke
 }
