@@ -16,6 +16,10 @@ import ./signals { Latch, Signaled, StopOnSignal }
 import ./summary { Summary }
 import ./watcher { Settings }
 
+// How long the ledger may go on opening after a signal. It's enough for an ordinary one to be made
+// or refused, and short enough that a hung disk or a long read doesn't hold up the stop.
+const ledger_grace_period = 250ms
+
 fn main() -> u8 {
   // The limits allow an edit to any file that's named, so this keeps edits to the ledger's code.
   claim never uses files except [files.read, ledger.open, Ledger.add]
@@ -44,11 +48,10 @@ fn play(contents: [u8], chosen: Options, received: SignalQueue) -> u8 {
   }
 }
 
-// Returns whether a signal came. After one, an ordinary ledger still has time to be made or
-// refused.
+// Waits for a signal and then for the grace period, and returns whether one came.
 fn wait_out_signal(received: SignalQueue) -> Bool {
   if received.next() is none { return false }
-  _ = tasks.sleep(250ms)
+  _ = tasks.sleep(ledger_grace_period)
   true
 }
 

@@ -1,6 +1,7 @@
 // How a run stops (R11 and R19). Each of the three causes leads to `Versions.stop`:
 // - A stop line makes `Outside.wait_for_stop` return, and `relay_stop_request` passes that on.
-// - A signal takes the same way, since `StopOnSignal` turns it into the outside's request.
+// - A signal takes the same way, since `StopOnSignal` turns it into the outside's request. One that
+//   comes while the ledger is being opened ends the run in main, before there are any tasks here.
 // - When the ledger is lost, `keep_ledger` stops the Schedule itself.
 //
 // That ends the queued versions and marks the running ones, and a second stop changes nothing.
