@@ -1,18 +1,21 @@
 # scoutwatch
 
-Watches the folders that a baseball club's scouts upload reports to. It ingests a report once it has
-stopped changing, cancels a version that's replaced or removed before its publication begins, and
-ends with a list of what became of each version. A scenario file plays the folders and the services.
-SPEC.md has the full rules, and NOTES.md has the choices that it left open.
+A baseball club's scouts upload their reports to folders, often slowly and often twice. scoutwatch
+watches all of those folders at once. When a report has stopped changing, it parses the report for a
+player and a grade, and publishes them. If the scout replaces or removes the report before
+publishing begins, it cancels that work. At the end, it lists what became of each version of each
+report.
+
+It isn't connected to real folders or services yet. A text file, called a scenario, says what they
+answer and how long they take.
+
+SPEC.md has the full rules, and NOTES.md has the choices that the spec left open.
 
 ## Running it
-`stet build` writes the program to tmp/main.
+Run these commands in the project's folder. They build the program as tmp/main, and play a scenario
+in which a scout uploads a new copy of a report while the first is being parsed.
 
-    tmp/main [--interval MS] [--workers N] [--tries N] [--deadline MS] [--retry-wait MS]
-             [--ledger FILE] SCENARIO
-
-Here a scout uploads a new copy while the first is being parsed:
-
+    stet build
     cat > tmp/s.txt <<END
     scan east 0 ok r=100:1
     scan east 0 ok r=100:1
@@ -23,39 +26,115 @@ Here a scout uploads a new copy while the first is being parsed:
     END
     tmp/main tmp/s.txt
 
-It prints:
+After about a second, the program prints:
 
     east/r 1 100:1 replaced
     east/r 2 120:2 published Ruiz 60
     total 2 published 1
 
-Ctrl-C or SIGTERM stops it early, and it still prints the list. A publish call that's under way
-finishes, but no other begins, even if the program was busy or suspended when the signal was sent.
+The first two scans of the folder `east` show the file `r` with the same size, 100, and the same
+modification stamp, 1. So it's accepted as version 1, and its parse begins. That would take 800 ms,
+but the third scan comes sooner and shows that the file has changed. The fourth shows that it has
+settled again, and version 2 is parsed and published.
 
-It exits with 1 if a folder was lost or a version went wrong, with 2 for a mistake in the command
-line or the scenario or a ledger that can't be used, and with 3 if the list or the ledger couldn't
-be written.
+A run ends when every folder has closed or been lost and every version has an outcome. Ctrl-C or
+SIGTERM stops it early, and it still prints the list. A publish call that's under way finishes, but
+no other call begins, even if the program was busy or suspended when the signal was sent.
 
-With `--retry-wait MS`, a failed parse or publish call is repeated that long after its failure, so
-that a short outage doesn't use up every try. The version keeps its worker meanwhile. A stop ends
-the wait at once, and so does a change to the file if publishing hasn't begun.
+### Writing a scenario
+Each line gives the answer to one call, which comes after MS milliseconds.
 
-With `--ledger FILE`, each version's line is added to FILE as it ends, and the next run goes on from
-there. A report that was published or rejected is left alone while it's unchanged, other work is
-tried again, and numbers keep counting up. One run at a time may use a ledger. It survives a kill,
-but a power cut may lose its newest lines.
+| Line | What it says |
+|-|-|
+| `scan FOLDER MS ok NAME=SIZE:STAMP ...` | A scan finds these files, of which there may be none. |
+| `parse FOLDER NAME SIZE:STAMP MS ok PLAYER GRADE` | That copy of the file gives this player this grade. |
+| `parse FOLDER NAME SIZE:STAMP MS bad` | That copy isn't a valid report. |
+| `publish FOLDER NAME SIZE:STAMP MS ok` | Publishing that copy succeeds. |
+| `stop MS` | The run is told to stop this long after watching starts, as if by Ctrl-C. |
+
+To make a call fail, write `fail` in place of `ok` and whatever follows it. To make it never answer,
+write `silent` there.
+
+Every folder that has a scan line is watched. Its lines answer its scans in order, and then the
+folder closes. The parse lines for one copy of a file are used in order too, as are its publish
+lines, but there the last one repeats. With no line, a parse fails at once and a publish call
+succeeds at once.
+
+A scenario is ASCII text, with one space between fields, no carriage returns and at most one `stop`.
+Empty lines and lines that start with `#` are ignored. A folder, file or player has a name of up to
+64 letters, digits, dots, underscores and hyphens.
+
+### Options
+Options go before the scenario, as in `tmp/main --workers 4 --tries 3 tmp/s.txt`.
+
+| Option | What it sets | Range | Default |
+|-|-|-|-|
+| `--interval MS` | The wait between the end of a folder's scan and the start of its next | 0 to 3600000 | 300 |
+| `--workers N` | How many versions may be worked on at once, over all folders | 1 to 64 | 2 |
+| `--tries N` | How many parse calls a version gets, and as many publish calls | 1 to 10 | 2 |
+| `--deadline MS` | How long a call may take before it counts as failed | 1 to 3600000 | 1000 |
+| `--retry-wait MS` | The wait before a failed parse or publish call is repeated | 0 to 3600000 | 0 |
+| `--ledger FILE` | The file that remembers reports between runs | | none |
+
+A retry wait keeps a short outage from using up every try. The version keeps its worker meanwhile. A
+stop ends the wait at once, and so does a change to the file if publishing hasn't begun.
+
+### Reading the list
+Each accepted version has a line with its folder and file, its number, its size and stamp, and one
+of these outcomes.
+
+| Outcome | What happened |
+|-|-|
+| `published PLAYER GRADE` | The report was parsed and published. |
+| `replaced` | The file changed before publishing began. |
+| `withdrawn` | The file was removed before publishing began. |
+| `rejected` | The report was bad, or its grade was off the scouting scale, which has the multiples of 5 from 20 to 80. |
+| `failed` | Every try at parsing it failed or timed out. |
+| `unpublished` | Publishing began, but no call succeeded before the tries ran out or the run stopped. One that timed out may still have taken effect. |
+| `stopped` | The run was stopped before publishing began. |
+
+A line such as `east/r - 30:1 unsettled` means that the file was still empty, or hadn't yet looked
+the same twice, when its folder's watch ended. `east/ lost` means that three scans in a row failed,
+so the program gave up on that folder. The last line counts the versions that were accepted, and
+those that were published.
+
+The exit code is 0 unless one of these applies.
+- It's 1 if a folder was lost, or a version was `rejected`, `failed`, `unpublished` or `stopped`.
+- It's 2 if the command line or the scenario has a mistake, or the scenario or the ledger can't be
+  used. Nothing is watched then.
+- It's 3 if the list or the ledger couldn't be written, whatever the outcomes were.
+
+## Remembering reports between runs
+With `--ledger FILE`, each version's line is added to FILE as soon as it has its outcome, and the
+next run goes on from there. A report that was published or rejected is left alone while it's
+unchanged, other work is tried again, and version numbers keep counting up. To see that, play the
+example with a new ledger, and then a scenario in which the file hasn't changed.
+
+    rm -f tmp/ledger.txt
+    tmp/main --ledger tmp/ledger.txt tmp/s.txt
+    echo 'scan east 0 ok r=120:2' > tmp/next.txt
+    tmp/main --ledger tmp/ledger.txt tmp/next.txt
+
+The second run lists the report as `earlier`, which counts toward neither the totals nor the exit
+code:
+
+    east/r 2 120:2 earlier published Ruiz 60
+    total 0 published 0
+
+### The ledger's limits
+One run at a time may use a ledger. It survives a kill, but a power cut may lose its newest lines.
 
 A last line that a crash cut short is removed. A file that isn't a ledger is refused and left as it
-was. But if it has no LF, a lone word still passes for a cut-short line and is erased, as is any
-text that begins with a word and a `/`.
+was. But if it has no line feed at all, a lone word still passes for a cut-short line and is erased,
+as is any text that begins with a word and a `/`.
 
 If the ledger is replaced, renamed, removed, cut or added to during a run, the run stops when it
 next has a line to add, with `ledger lost: changed during the run` and exit code 3. An edit in place
 that keeps the length goes unnoticed, and so may a change during or after the last write. Reading,
 copying, touching or linking to the ledger is harmless.
 
-Don't redirect the program's output into its ledger. `>> FILE` adds the list, so the next run refuses
-the ledger, and `> FILE` erases it as well.
+Don't redirect the program's output into its ledger, since nothing will stop you. `>> FILE` adds the
+list, so the next run refuses the ledger, and `> FILE` erases it as well.
 
 ## How it's laid out
 - **Decisions:** `sightings`, `picking` and `steps` in src/ are the spec's three pure functions.
