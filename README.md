@@ -136,130 +136,94 @@ copying, touching or linking to the ledger is harmless.
 Don't redirect the program's output into its ledger, since nothing will stop you. `>> FILE` adds the
 list, so the next run refuses the ledger, and `> FILE` erases it as well.
 
-## How it's laid out
-- **Decisions:** `sightings`, `picking` and `steps` in src/ are the spec's three pure functions.
-- **State:** `watches` remembers one folder, `schedule` follows every version, and `summary` writes
-  the list. None of them waits.
-- **Tasks:** `watcher` makes the calls, and reaches folders and services only through the port in
-  `outside`.
-- **The ledger:** `entries` writes and reads a line, and `history` says what the lines add up to.
-  `ledger` holds the file, and a task in `watcher_ledger` adds to it.
-- **The outside:** `scenario` reads the file and `player` acts it out. To use real folders and
-  services, provide the port in `main` with something else. `signals` wraps whichever provides it.
+## What you can rely on
+Most of the program's decisions are proved, so they hold for every input and every order of events.
+What it reads and prints, and everything to do with time, is only tested. A stop counts in the
+proofs from when the program hears of it.
 
-## What's proved
-**Single decisions**
-- **P1:** A sighting is accepted exactly when it repeats the last one, isn't empty and wasn't
-  accepted already. Once it's accepted, a cancel is asked for exactly when its file changes or goes.
-- **P2:** The version picked is the first in the queue whose file isn't running. None is picked only
-  if there's no such version or no free place.
-- **P3:** A version's next step is to publish exactly when it isn't canceled and its parse gave a
-  grade on the scouting scale. It's to try again exactly when the call failed, tries remain and no
-  cancel applies.
-- A canceled parse ends as `replaced`, `withdrawn` or `stopped`, whatever it answered. Any other
-  ends as `rejected` exactly when the report is bad or off the scale, and as `failed` exactly when
-  its last try failed. Once publishing has begun, the outcome is `published` if a call succeeds, and
-  can otherwise only be `unpublished`.
+### What's proved
+**Accepting a report**
+- A file is accepted exactly when two successful scans in a row show it the same, it isn't empty,
+  and it hasn't been accepted since it last appeared or changed.
+- A file is unsettled exactly if the last successful scan showed it, and it hasn't been accepted
+  since it last appeared or changed.
+- A failed scan neither accepts nor cancels anything. A folder counts as lost exactly when its last
+  three scans failed.
 
-**A folder's watch**
-- A successful scan accepts and cancels just what P1 calls for, in name order. A failed one changes
-  no sighting. A folder counts as lost exactly when its last three scans failed.
-- The unsettled files are those in the last successful scan that haven't been accepted since they
-  last appeared or changed.
+**Canceling and publishing**
+- A successful scan cancels a version that's queued or being parsed exactly when its file has
+  changed or gone, and cancels no other. This is proved of a small stand-in for the loop that scans
+  a folder. The real loop is proved to pass on each scan's findings in the same way, until a stop.
+- A version that's been replaced, withdrawn or stopped before its publishing begins is never
+  published. Its outcome is the first of those that happened.
+- A publish call is only ever made with the player and grade that the version's own parse gave, and
+  never with a grade that's off the scale.
+- A version's outcome is `published` exactly if a publish call for it succeeded. One that wasn't
+  canceled is `rejected` exactly if its report is bad or off the scale, and `failed` exactly if its
+  last try at parsing failed.
+- An outcome never changes, and no call is made for a version after it has one.
 
-**The schedule,** in whatever order scans, answers and a stop reach it
-- Each acceptance queues one version, with its file's next number. From then on that version is
-  queued, running or ended, and an outcome once given never changes.
-- A version that's replaced, withdrawn or stopped before publishing is never cleared to publish, and
-  can only end for the first of those reasons.
-- A cancel reaches the queued or parsing version of its own folder and name, and no other.
-- A successful scan cancels a queued or parsing version exactly when its file has changed or gone,
-  and never accepts a second beside it. That's proved of a stand-in for a folder's task
-  (src/schedule_scans.stet), which uses the real watch and schedule.
-- A stop cancels every version that's queued or parsing, and leaves a publishing one no further try.
-  Otherwise a failed call is to be repeated until its phase has used exactly its tries.
-- Between two tries, a version is ended exactly if it was canceled while parsing, with that reason,
-  or stopped while publishing, as `unpublished`. Otherwise it keeps its place and its tries.
-- When a worker asks, a version starts exactly if one can, and it's the earliest accepted that can.
-  No more run than there are workers, and never two of one file.
-- The schedule is idle exactly when every version has an outcome. It hands each version over once
-  for the final list.
-
-**The tasks**
-- A folder's task tells its watch each scan's own answer, once, and gives the schedule just what the
-  watch found, before it scans again. Only a stop or the end of the watch leaves an answer out.
-- A request to stop, once it's heard, is passed on to the schedule.
-- **Part of P12:** A worker asks whether a stop has been requested before each parse call, after a
-  valid parse and after each retry wait. If so, it makes no parse call, and waits for the schedule
-  to be stopped before it asks what comes next. That it's told the truth, and that the wait lasts
-  until then, is only tested.
-- A worker publishes only the version that the schedule started for it, after the schedule has
-  cleared it, with the report that was cleared. It tells the schedule the answer to each call, and
-  makes no call after the outcome. Nothing else in the watcher publishes.
-- Before each repeat, a worker takes one retry wait, with the length that it was given, and then
-  asks the schedule whether the version has ended. It takes one only when the schedule has called
-  for a repeat. That the wait lasts that long (P10) is only tested.
+**Workers, retries and stops**
+- No more versions run at once than there are workers, and never two of one file. A worker that asks
+  for a version gets the earliest accepted one that can start, whenever there is one.
+- A failed parse or publish call is repeated exactly if tries remain and no cancel or stop has
+  called it off. One retry wait comes before each repeat. That it lasts long enough is only tested.
+- Once a stop has been heard, it cancels every version that's queued or being parsed, and leaves one
+  that's being published no further try. A worker asks about a stop before each parse call, after a
+  valid parse and after each retry wait. That a stop is always heard in time is only tested.
 
 **The ledger**
-- Of the lines read for a file, the one with the highest number counts. The file is remembered
-  exactly if that line is `published` or `rejected`.
-- **Part of P7:** A remembered file isn't accepted again while the scans show it unchanged. The
-  remembered files to list as `earlier` are those that the first successful scan shows unchanged.
-- **Part of P8:** Outcomes are handed over to be written in the order that they were given, with
-  none skipped or repeated. If a write reports a failure, the schedule is stopped and nothing more
-  is written.
-- **Part of P9:** A new version's number is above the highest that was read for its file, and no
-  other version of that file in the run has it. A cut-short last line is removed only after the
-  ledger has been read without fault, and that removes no complete line. Nothing outside
-  src/ledger.stet changes a file.
-- **Part of P14:** A write goes ahead only if a look-up just before it finds the file on record, at
-  its first length plus what this run has written. Otherwise it's reported as failed.
+- Of the lines that were read for a file, the one with the highest number counts. The file is
+  remembered exactly if that line says `published` or `rejected`, and it then isn't accepted again
+  while the scans show it unchanged. Its new versions get higher numbers, each a different one.
+  Reading the lines, and passing them on to the rest of the program, is only tested.
+- Outcomes are handed over to be written in order, with none skipped or repeated. If a write reports
+  a failure, the run is stopped and nothing more is written. That every outcome reaches the file as
+  the right line before the run ends, and that a failed write is noticed, is only tested.
+- A cut-short last line is removed only after the ledger has been read without fault, and no
+  complete line goes with it. That no line is lost in some other way is only tested.
+- A write goes ahead only if a check just before it finds the same file, at the length that the run
+  expects. That the check starts from the right path, file and length is only tested.
 
-The rest of P7 to P9 and P14 is only tested:
-- reading the ledger's lines, refusing bad ones, and passing them on to the watches and the schedule
-- that every outcome becomes the right line, at the file's end, before the run is over
-- that a failed write is noticed, and that no complete line is overwritten or lost in another way
-- that the right path, file and first length are used, that harmless uses pass, and the message
-- the lock that keeps a second run out
+### What's only tested
+Besides the parts that are named above, these have tests but no proof:
+- The command line and the scenario are read and followed correctly.
+- The list has the right lines in the right order, and the messages and the exit code are right.
+- Every folder is watched until it should end, and intervals and deadlines are kept.
+- A free worker takes the next version at once, and a canceled parse or retry wait is given up at
+  once.
+- No parse or publish call begins after a stop, even if the program was busy or suspended. The
+  run then ends within one deadline, unless the ledger's disk hangs or nobody reads the list.
+- A file that isn't a ledger is refused and left as it was, a ledger that's cut at any byte still
+  opens, and a second run is kept out of a ledger that's in use.
+- The program comes to an end, and doesn't crash.
 
-**Where the proofs stop.** They say nothing of time or of waking tasks. So it's only tested that
-every folder is watched, with one watch that ends when it should, that a stop or a signal is heard,
-that a free worker asks for work at once and runs what it's given, that a canceled parse or a
-called-off retry wait is given up at once, and that intervals, deadlines and retry waits are kept.
+Some tests compare the list and the running time with a separate, simple model of the spec, on
+hundreds of generated scenarios and ledgers. Others record every call while the tasks run in many
+different orders, though signals are simulated in just one. Others again simulate kills, a full,
+failing or hung disk, and changes to the ledger. The scripts in test/ try the built program with
+real signals, locks and files, and with 200,000 files or folders.
 
-Reading the command line and the scenario, playing it, passing the options on, the final list (which
-lines it has, their order and their text) and the exit code are only tested too. Nor is it proved
-that the program ends, or never panics.
+### What's checked as it runs
+The program can use only the files and folders that its command line names. It would crash rather
+than list a version that has no outcome, take in a scan after a stop, or accept a version while the
+file's last one is still queued or being parsed. The proofs about stops and cancels rely on those
+last two checks.
 
-## What's tested
-- **P4 to P6** are checked against the recorded calls of generated scenarios, with simultaneous
-  events and in many task orders (src/promises.tests). So is that no time passes while a version
-  could start or a canceled parse goes on, and that the outcomes match the publish calls.
-- **P10 and P11** are checked on those calls too: no repeat comes before its retry wait is over, and
-  none comes later than that. They are tried with a wait and with none.
-- **P12** is checked on generated scenarios in which the program is held up while a signal or a
-  `stop` line comes. No call begins afterward, and a hold-up that begins just before the stop changes
-  nothing in the list. `stop` lines are tried in many task orders, and signals in one.
- are compared with a plain model of R1 to R12, R20 and R21, on
-  several hundred generated scenarios (src/model.tests). They have deadlines of up to five seconds,
-  answers just before, at and after the deadline, sightings with no parse or publish line, and
-  cancels and stops during retry waits.
-- **P7 to P9** are checked on generated scenarios and ledgers in many task orders, and the model is
-  compared from generated ledgers too. Simulated runs meet kills, a full, failing or hung disk, and
-  a second run on the same ledger.
-- **P13** is checked on generated ledgers, cut at every byte or damaged, and on generated files with
-  no LF, which are erased only if they begin like a ledger's line.
-- **P14** is checked on drawn mixes of harmful and harmless changes between a run's outcomes.
-- The options and their limits, the scenario's grammar, the exit codes and the spec's examples have
-  plain tests.
-- Scripts in test/ try the built program with real signals as it reads, watches and prints, with
-  200,000 folders at once and with 200,000 files. They try a ledger with a real lock, a kill and a
-  failed write, and with 200,000 files. They try the retry wait on the real clock, and with as many.
-  They stop it while it's suspended, over many runs, and while it's busy with a million names. They
-  change its ledger, and the links and folders that lead there, between two outcomes.
+## Working on the code
+`stet prove` checks the proofs, and `stet test --scripts` runs all of the tests. Comments refer to
+SPEC.md's rules and promises by number, such as R11 and P4. The modules are in src/.
+- `sightings`, `picking` and `steps` make the single decisions: whether to accept or cancel, which
+  version to start, and what to do after a call.
+- `watches` remembers one folder, `schedule` follows every version, and `summary` writes the list.
+  None of them waits.
+- `watcher` and its parts hold the tasks, which make the calls and do the waiting. The top of
+  watcher_stop.stet says how a stop reaches each of them.
+- `entries` writes and reads a ledger's line, `history` says what the lines add up to, and `ledger`
+  holds the file. No other module can change a file.
+- The watcher reaches folders and services only through the port in `outside`. `scenario` reads the
+  scenario, `player` acts it out, and `signals` wraps the player so that a signal counts as a stop.
+  To use real folders and services, give the port another provider in `main`.
 
-## What's checked at run time
-The program can use only the files and folders that its command line names. It panics rather than
-list a version that has no outcome, take in a scan's changes after a stop, or accept a version while
-the file's last one is still queued or parsing. The proofs about a stop and a cancel rely on those
-last two.
+A module's tests are beside it, and the main*.tests files run the whole program on a simulated
+machine. The Python scripts in test/ start the built program through test/harness.py.
